@@ -1,0 +1,122 @@
+// One stretch of an encoding, and its bytes.
+//
+// A *code* is the unsigned integer, of `width` bytes, that stands for one of the user's values.
+// A stretch is a header, which is the LEB128 varint of (count - 1) * 4 + kind, and then:
+//
+//   kind 0, repeat    the code
+//   kind 1, steps     the first code, and then the step as a signed, zigzag varint
+//   kind 2, literal   each of the codes
+//
+// Codes are little-endian. Steps wrap around at the width, so with one byte, 254, 255, 0, 1 is
+// steady. That's what lets a signed number climb through zero in one stretch.
+
+import leb128
+
+// The most values that one encoding can stand for, which is the largest Size.
+pub const max_count = 1 << 56
+
+pub type Width = Int where 1 <= it <= 8
+pub type Count = Int where 1 <= it <= max_count
+
+// The order of these cases is part of the format.
+pub type Kind = repeat | steps | literal
+
+// A repeat is a run whose step is 0. A literal borrows its codes, as they're stored.
+pub type Content = run(Run) | literal([u8])
+pub data Run { first: u64, step: u64 }
+
+pub data Stretch { width: Width, count: Count, content: Content }
+  where match content {
+    :run(run) => run.first <= max_code(width) and run.step <= max_code(width)
+    :literal(bytes) => bytes.size == count * width
+  }
+
+pub fn max_code(width: Width) -> u64 { u64.max_value() >> (64 - 8 * width) }
+
+// The step that leads from one code to the next.
+pub fn step_between(code: u64, next: u64, width: Width) -> u64 { (next -% code) & max_code(width) }
+
+pub fn Stretch.kind(self) -> Kind {
+  match @content {
+    :run(run) => if run.step == 0 { :repeat } else { :steps }
+    :literal(_) => :literal
+  }
+}
+
+pub fn Stretch.code_at(self, index: Int) -> u64 {
+  require 0 <= index < @count
+
+  match @content {
+    :run(run) => (run.first +% run.step *% u64(index)) & max_code(@width)
+    :literal(bytes) => load_code(bytes[index * @width..], @width)
+  }
+}
+
+// The kind has the header's two lowest bits, so it never changes the header's size.
+pub fn header_size(count: Count) -> Int { varint_size(u64(count - 1) * 4) }
+
+// The bytes that follow a run's header.
+pub fn run_payload_size(step: u64, width: Width) -> Int {
+  if step == 0 { width } else { width + varint_size(to_zigzag(step, width)) }
+}
+
+pub fn Stretch.write(self, edit out: List<u8>) {
+  put_header(edit out, @kind(), @count)
+  match @content {
+    :run(run) => {
+      put_code(edit out, run.first, @width)
+      if run.step != 0 { leb128.put(edit out, to_zigzag(run.step, @width)) }
+    }
+    :literal(bytes) => out.extend(bytes)
+  }
+}
+
+// Returns the stretch that starts at `offset` and the offset of its end, or none if the bytes there
+// aren't a whole, valid stretch.
+pub fn read(bytes: [u8], offset: Size, width: Width) -> (Stretch, Size)? {
+  claim if result is some((stretch, end)) { offset < end <= bytes.size and stretch.width == width }
+
+  var at: Int = offset
+  header = try leb128.read(bytes, edit at)
+  count = try Count.of(Int(header / 4) + 1)
+  kind = try Kind.all.get(Int(header % 4))
+  codes = try bytes.slice(at, at + if kind is :literal { count * width } else { width })
+  at += codes.size
+
+  content: Content = match kind {
+    :repeat => :run(Run { first: load_code(codes, width), step: 0 })
+    :steps => {
+      zigzag = try leb128.read(bytes, edit at)
+      if zigzag > max_code(width) { return none }
+      :run(Run { first: load_code(codes, width), step: from_zigzag(zigzag, width) })
+    }
+    :literal => :literal(codes)
+  }
+
+  (Stretch { width, count, content }, at)
+}
+
+pub fn put_header(edit out: List<u8>, kind: Kind, count: Count) {
+  leb128.put(edit out, u64(count - 1) * 4 + u64(Int(kind)))
+}
+
+// Writing a whole word and then dropping the rest of it is faster than writing byte by byte.
+pub fn put_code(edit out: List<u8>, code: u64, width: Width) {
+  end = out.size + width
+  out.put_le64(code)
+  out.truncate(end)
+}
+
+fn load_code(bytes: [u8], width: Width) -> u64 { bytes.load_le64_padded() & max_code(width) }
+
+pub fn varint_size(number: u64) -> Int { ((number | 1).bit_width() + 6) / 7 }
+
+// Numbers the steps 0, -1, 1, -2, 2… as 0, 1, 2, 3, 4…, so that a small fall is as short as a small
+// rise. A step in the upper half of the width's range is a fall.
+fn to_zigzag(step: u64, width: Width) -> u64 {
+  if step <= max_code(width) / 2 { step * 2 } else { (max_code(width) - step) * 2 + 1 }
+}
+
+fn from_zigzag(zigzag: u64, width: Width) -> u64 {
+  if zigzag % 2 == 0 { zigzag / 2 } else { max_code(width) - zigzag / 2 }
+}
