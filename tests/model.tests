@@ -1,0 +1,94 @@
+// A slow, plain account of the format's sizes, and a source of inputs. It calls none of the
+// package's code.
+
+import random
+
+// The fewest bytes that any division of the codes takes. It tries every kind of stretch, from every
+// start to every end.
+pub fn least_size(codes: [u64], width: Int) -> Int {
+  var least = List.filled(codes.size + 1, Int.max_value())
+  least[0] = 0
+  for start in 0..codes.size {
+    step = if start + 1 < codes.size {
+      signed_step(codes[start], codes[start + 1], width)
+    } else {
+      0
+    }
+
+    var is_repeat = true, is_steady = true
+    for end in start + 1..=codes.size {
+      count = end - start
+      is_repeat = is_repeat and codes[end - 1] == codes[start]
+      is_steady =
+        is_steady and (count == 1 or signed_step(codes[end - 2], codes[end - 1], width) == step)
+
+      var payload = count * width
+      if is_repeat { payload = min(payload, width) }
+      if is_steady { payload = min(payload, width + step_size(step)) }
+      least[end] = min(least[end], least[start] + header_size(count) + payload)
+    }
+  }
+
+  least[codes.size]
+}
+
+pub fn header_size(count: Int) -> Int {
+  var size = 1, longest = 32
+  while count > longest {
+    size += 1
+    longest *= 128
+  }
+
+  size
+}
+
+// One byte holds a step from -64 to 63, and each further byte holds 128 times as much.
+pub fn step_size(step: i128) -> Int {
+  var size = 1, bound = i128(64)
+  while not (-bound <= step < bound) {
+    size += 1
+    bound *= 128
+  }
+
+  size
+}
+
+// The shorter way around from one code to the next.
+pub fn signed_step(code: u64, next: u64, width: Int) -> i128 {
+  modulus = i128(1) << (8 * width)
+  rise = (i128(next) - i128(code) + modulus) % modulus
+  if rise >= modulus / 2 { rise - modulus } else { rise }
+}
+
+// Codes that hold still, climb, fall and turn noisy, in spells of up to `longest`.
+pub fn sample(seed: u32, width: Int, spells: Int, longest: Int) -> List<u64> {
+  mask = u64((i128(1) << (8 * width)) - 1)
+  var rng = random.new(seed), codes = List<u64>(), code = u64(0)
+  for _ in 0..spells {
+    mood = rng.below(6)
+    step = match mood {
+      0 => u64(0)
+      1 => u64.wrap(rng.below(140) - 70)
+      else => any_word(edit rng) >> rng.below(64)
+    }
+
+    // A spell that goes on from the last code could give that code to either stretch.
+    if rng.below(2) == 0 { code = any_word(edit rng) }
+    count = 1 + rng.below(if rng.below(2) == 0 { min(4, longest) } else { longest })
+    for _ in 0..count {
+      code = match mood {
+        0..=2 => code +% step
+        3 => code +% u64(rng.below(2))
+        else => any_word(edit rng)
+      }
+
+      codes.push(code & mask)
+    }
+  }
+
+  codes
+}
+
+fn any_word(edit rng: random.Rng) -> u64 {
+  (u64(rng.below(1 << 32)) << 32) | u64(rng.below(1 << 32))
+}
