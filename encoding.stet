@@ -1,0 +1,66 @@
+// A sequence of codes, kept in its encoded form.
+//
+// Saved, it's one byte for the width, then the number of codes as a varint, and then the stretches.
+
+import leb128
+import ./plan
+import ./stretch { Run, Stretch, Width }
+
+// The body is the stretches, one after another, and `size` is the number of codes in them.
+pub type Encoding { pub readonly width: Width, pub readonly size: Size = 0, body: List<u8> = [] }
+
+// Returns the smallest encoding of the codes, each of which has to fit in the width.
+pub fn encode(codes: [u64], width: Width) -> Encoding {
+  var encoding = Encoding { width }, literal = List<u8>()
+  for piece in plan.cheapest_division(codes, width) {
+    count = piece.count
+    covered = codes[encoding.size..encoding.size + count]
+    if piece.is_run {
+      run = Run { first: covered[0], step: stretch.step_between(covered[0], covered[1], width) }
+      encoding.push(Stretch { width, count, content: :run(run) })
+    } else {
+      literal.clear()
+      for code in covered { stretch.put_code(edit literal, code, width) }
+      encoding.push(Stretch { width, count, content: :literal(literal) })
+    }
+  }
+
+  encoding
+}
+
+pub fn Encoding.to_bytes(self) -> List<u8> {
+  var bytes: List<u8> = [u8(@width)]
+  leb128.put(edit bytes, u64(@size))
+  bytes.extend(@body)
+  bytes
+}
+
+pub fn Encoding.byte_size(self) -> Int { 1 + stretch.varint_size(u64(@size)) + @body.size }
+
+// A stretch, and where it is: `start` counts codes, and `offset` and `end_offset` count bytes.
+pub data Located { stretch: Stretch, start: Size, offset: Size, end_offset: Size }
+
+// The position just after the stretch's last code.
+pub fn Located.end(self) -> Int { @start + @stretch.count }
+
+pub type Stretches { body: [u8], width: Width, start: Size = 0, offset: Size = 0 }
+
+pub Stretches is Iterator {
+  fn next(edit self) -> Located? {
+    if @offset >= @body.size { return none }
+    (found, end_offset) =
+      stretch.read(@body, @offset, @width) else panic("an encoding holds only valid stretches")
+
+    located = Located { stretch: found, start: @start, offset: @offset, end_offset }
+    @start = located.end()
+    @offset = end_offset
+    located
+  }
+}
+
+pub fn Encoding.stretches(self) -> Stretches { Stretches { body: @body, width: @width } }
+
+fn Encoding.push(edit self, next: Stretch) {
+  next.write(edit @body)
+  @size += next.count
+}
