@@ -28,6 +28,47 @@ pub fn encode(codes: [u64], width: Width) -> Encoding {
   encoding
 }
 
+pub data WrongWidth { found: u8, expected: Width }
+pub data OverLimit { size: Size, max_values: Size }
+
+// `damaged` has the offset of the first part that's missing, impossible or left over.
+pub type Refusal = wrong_width(WrongWidth) | over_limit(OverLimit) | damaged(Size)
+
+Refusal is Shown {
+  fn text(self) -> Text {
+    match self {
+      :wrong_width(e) => "the packed values have a width of {e.found}, and not {e.expected}"
+      :over_limit(e) => "there are {e.size} packed values, but max_values is {e.max_values}"
+      :damaged(offset) => "the packed values are damaged at byte {offset}"
+    }
+  }
+}
+
+// Checks every stretch and expands none, so its time and memory depend only on the input's size.
+// Input that's larger than it need be is accepted, since slices and joins can be.
+pub fn from_bytes(bytes: [u8], width: Width, max_values: Size) -> Encoding fails Refusal {
+  claim if succeeds { result.size <= max_values and result.width == width }
+
+  found = bytes.first() else fail :damaged(0)
+  if found != width { fail :wrong_width(WrongWidth { found, expected: width }) }
+
+  var body_offset = 1
+  declared = leb128.read(bytes, edit body_offset) else fail :damaged(1)
+  size = Size.of(declared) else fail :damaged(1)
+  if size > max_values { fail :over_limit(OverLimit { size, max_values }) }
+
+  var encoding = Encoding { width }, offset: Size = body_offset
+  while encoding.size < size {
+    (next, end_offset) = stretch.read(bytes, offset, width) else fail :damaged(offset)
+    if next.count > size - encoding.size { fail :damaged(offset) }
+    encoding.push(next)
+    offset = end_offset
+  }
+
+  if offset < bytes.size { fail :damaged(offset) }
+  encoding
+}
+
 pub fn Encoding.to_bytes(self) -> List<u8> {
   var bytes: List<u8> = [u8(@width)]
   leb128.put(edit bytes, u64(@size))

@@ -111,6 +111,11 @@ UnknownCode is Shown {
   }
 }
 
+// Why `from_bytes` refused its input.
+pub type Refusal = encoding.Refusal
+pub type WrongWidth = encoding.WrongWidth
+pub type OverLimit = encoding.OverLimit
+
 pub type Packed<T: Packable> { encoding: Encoding }
 
 // Returns the smallest encoding of the values, in time that's linear in their number.
@@ -121,6 +126,14 @@ pub fn pack<T: Packable>(values: [T]) -> Packed<T> fails CodeTooWide {
   }
 
   Packed { encoding: encoding.encode(codes, T.width) }
+}
+
+// Loads what `to_bytes` wrote, without expanding it. A few bytes can stand for 2^56 values, so it
+// refuses input that has more than `max_values`. Codes aren't mapped to values until they're read.
+pub fn from_bytes<T: Packable>(bytes: [u8], max_values: Size) -> Packed<T> fails Refusal {
+  claim if succeeds { result.size() <= max_values }
+
+  Packed { encoding: encoding.from_bytes(bytes, T.width, max_values) }
 }
 
 // The number of values.
