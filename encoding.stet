@@ -6,8 +6,20 @@ import leb128
 import ./plan
 import ./stretch { Run, Stretch, Width }
 
+// A search reads up to this many headers, and in return the marks take only a byte per stretch.
+const stretches_per_mark = 16
+
+// Where a stretch starts, in codes and in bytes.
+pub data Mark { start: Size, offset: Size }
+
 // The body is the stretches, one after another, and `size` is the number of codes in them.
-pub type Encoding { pub readonly width: Width, pub readonly size: Size = 0, body: List<u8> = [] }
+pub type Encoding {
+  pub readonly width: Width,
+  pub readonly size: Size = 0,
+  body: List<u8> = [],
+  stretch_count: Size = 0,
+  marks: List<Mark> = [],
+}
 
 // Returns the smallest encoding of the codes, each of which has to fit in the width.
 pub fn encode(codes: [u64], width: Width) -> Encoding {
@@ -84,24 +96,46 @@ pub data Located { stretch: Stretch, start: Size, offset: Size, end_offset: Size
 // The position just after the stretch's last code.
 pub fn Located.end(self) -> Int { @start + @stretch.count }
 
-pub type Stretches { body: [u8], width: Width, start: Size = 0, offset: Size = 0 }
+pub fn Located.next_mark(self) -> Mark { Mark { start: @end(), offset: @end_offset } }
 
-pub Stretches is Iterator {
-  fn next(edit self) -> Located? {
-    if @offset >= @body.size { return none }
-    (found, end_offset) =
-      stretch.read(@body, @offset, @width) else panic("an encoding holds only valid stretches")
+pub fn Located.code_at(self, position: Int) -> u64 { @stretch.code_at(position - @start) }
 
-    located = Located { stretch: found, start: @start, offset: @offset, end_offset }
-    @start = located.end()
-    @offset = end_offset
-    located
+// Returns the stretch that has the code at this position.
+pub fn Encoding.locate(self, position: Int) -> Located {
+  require 0 <= position < @size
+
+  mark = @marks[@marks.partition_point(mark => mark.start <= position) - 1]
+  var located = @stretch_at(mark)
+  while located.end() <= position { located = @stretch_at(located.next_mark()) }
+  located
+}
+
+// Calls visit with each stretch that has any of the codes in start..end.
+pub fn Encoding.each_stretch<E>(self, start: Size, end: Size, visit: fn(Located) fails E) fails E {
+  require end <= @size
+
+  if start >= end { return }
+  var located = @locate(start)
+  loop {
+    visit(located)
+    if located.end() >= end { return }
+    located = @stretch_at(located.next_mark())
   }
 }
 
-pub fn Encoding.stretches(self) -> Stretches { Stretches { body: @body, width: @width } }
+pub fn Encoding.stretch_at(self, mark: Mark) -> Located {
+  (found, end_offset) =
+    stretch.read(@body, mark.offset, @width) else panic("an encoding holds only valid stretches")
+
+  Located { stretch: found, start: mark.start, offset: mark.offset, end_offset }
+}
 
 fn Encoding.push(edit self, next: Stretch) {
+  if @stretch_count % stretches_per_mark == 0 {
+    @marks.push(Mark { start: @size, offset: @body.size })
+  }
+
+  @stretch_count += 1
   next.write(edit @body)
   @size += next.count
 }

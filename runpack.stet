@@ -3,7 +3,7 @@
 
 pub module
 
-import ./encoding { Encoding }
+import ./encoding { Encoding, Located }
 import ./stretch
 
 // The size of a code, from 1 to 8 bytes.
@@ -143,19 +143,65 @@ pub fn Packed.size(self) -> Size { @encoding.size }
 pub fn Packed.unpack(self) -> List<T> fails UnknownCode {
   var values = List<T>()
   values.reserve(@size())
-  for located in @encoding.stretches() {
+  @encoding.each_stretch(0, @size(), located => {
     for index in 0..located.stretch.count {
       values.push(value_of<T>(located.stretch.code_at(index), located.start + index))
     }
-  }
+  })
 
   values
+}
+
+// Returns the value at a position, or none if there isn't one. It takes logarithmic time.
+pub fn Packed.get(self, position: Int) -> T? fails UnknownCode {
+  claim if succeeds { (result is not none) == (0 <= position < @size()) }
+
+  if not (0 <= position < @size()) { return none }
+  value_of<T>(@encoding.locate(position).code_at(position), position)
+}
+
+// Returns a reader that's at the first value.
+pub fn Packed.reader(self) -> Reader<T> {
+  Reader { encoding: @encoding, position: 0, current: none }
 }
 
 pub fn Packed.to_bytes(self) -> List<u8> { @encoding.to_bytes() }
 
 // The size of what `to_bytes` returns.
 pub fn Packed.byte_size(self) -> Int { @encoding.byte_size() }
+
+// An iterator that produces one value at a time, and can skip ahead.
+// `current` is the stretch that the last value came from.
+pub type Reader<T: Packable> {
+  encoding: read Encoding,
+  pub readonly position: Size,
+  current: Located?,
+}
+
+pub Reader<T> is Iterator {
+  // If it fails, it has still moved past that value.
+  fn next(edit self) -> T? fails UnknownCode {
+    position = @position
+    if position >= @encoding.size { return none }
+    located = match @current {
+      some(last) if position < last.end() => last
+      some(last) if position == last.end() => @encoding.stretch_at(last.next_mark())
+      else => @encoding.locate(position)
+    }
+
+    @current = located
+    @position += 1
+    value_of<T>(located.code_at(position), position)
+  }
+}
+
+// Moves past `count` values without producing them, or to the end if there aren't that many.
+// Returns how many it passed.
+pub fn Reader.skip(edit self, count: Size) -> ignorable Size {
+  skipped = min(count, @encoding.size - @position)
+  @position += skipped
+  skipped
+}
 
 fn value_of<T: Packable>(code: u64, position: Size) -> T fails UnknownCode {
   T.from_code(code) else fail UnknownCode { position, code }

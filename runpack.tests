@@ -156,3 +156,50 @@ test "with any one byte changed, input is refused or keeps to the limit" {
 
   expect accepted >= 5 * 256  // Five of the bytes are codes, which can be anything.
 }
+
+test "get agrees with the plain list at every position" (seed: u32) {
+  values = model.sample(seed, 2, 100, 8).map(code => u16(code))
+  packed = pack(values)
+  for position in -1..=values.size { expect packed.get(position) == values.get(position) }
+}
+
+test "a reader agrees with the plain list, however it skips" (seed: u32, skips: List<u8>) {
+  values = model.sample(seed, 4, 100, 20).map(code => u32(code))
+  packed = pack(values)
+  expect packed.reader().list() == values
+
+  var reader = packed.reader(), rest = values[..]
+  for count in skips {
+    expect reader.skip(count) == rest.first_items(count).size
+    rest = rest[min(Int(count), rest.size)..]
+    for _ in 0..2 {
+      expect reader.next() == rest.first()
+      rest = rest[min(1, rest.size)..]
+    }
+
+    expect reader.position == values.size - rest.size
+  }
+}
+
+// The numbers 0, 3, 6… as u32s, which wrap around, for 2^50 values. Expanding it would never end.
+fn long_counter() -> Packed<u32> {
+  size: List<u8> = [0x80, 0x80, 0x80, 0x80, 0x80, 0x80, 0x80, 0x02]
+  header: List<u8> = [0xfd, 0xff, 0xff, 0xff, 0xff, 0xff, 0xff, 0x07]
+  from_bytes<u32>(concat([[4], size, header, [0, 0, 0, 0, 6]]), 1 << 50)
+}
+
+test "skipping leaves a long run unexpanded" {
+  counter = long_counter()
+  expect counter.get((1 << 49) + 5) == 15
+  var reader = counter.reader()
+  reader.skip((1 << 50) - 1)
+  expect reader.next() == 0xffff_fffd and reader.next() is none and reader.skip(9) == 0
+}
+
+test "a reader can go on past a code that stands for no value" {
+  packed = from_bytes<Status>([1, 2, 0x06, 9, 1], 2)
+  expect packed.get(0) fails UnknownCode { position: 0, code: 9 }
+  var reader = packed.reader()
+  expect reader.next() fails UnknownCode { position: 0, code: 9 }
+  expect reader.next() == :busy
+}
