@@ -90,6 +90,12 @@ pub fn Encoding.to_bytes(self) -> List<u8> {
 
 pub fn Encoding.byte_size(self) -> Int { 1 + stretch.varint_size(u64(@size)) + @body.size }
 
+pub fn Encoding.occurrences(self, code: u64) -> Int {
+  var found = 0
+  @each_stretch(0, @size, located => { found += located.stretch.occurrences(code) })
+  found
+}
+
 // A stretch, and where it is: `start` counts codes, and `offset` and `end_offset` count bytes.
 pub data Located { stretch: Stretch, start: Size, offset: Size, end_offset: Size }
 

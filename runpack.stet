@@ -160,6 +160,9 @@ pub fn Packed.get(self, position: Int) -> T? fails UnknownCode {
   value_of<T>(@encoding.locate(position).code_at(position), position)
 }
 
+// Returns how many times a value occurs, in time that depends only on the encoding's size.
+pub fn Packed.count(self, value: T) -> Int { @encoding.occurrences(value.to_code()) }
+
 // Returns a reader that's at the first value.
 pub fn Packed.reader(self) -> Reader<T> {
   Reader { encoding: @encoding, position: 0, current: none }

@@ -203,3 +203,18 @@ test "a reader can go on past a code that stands for no value" {
   expect reader.next() fails UnknownCode { position: 0, code: 9 }
   expect reader.next() == :busy
 }
+
+test "count agrees with the plain list" (seed: u32, absent: u16) {
+  values = model.sample(seed, 2, 20, 30).map(code => u16(code))
+  packed = pack(values)
+  for value in values + [absent] {
+    expect packed.count(value) == values.count(each => each == value)
+  }
+
+  expect pack(List<u16>()).count(absent) == 0
+}
+
+test "counting leaves a long run unexpanded" {
+  // The step is odd, so the counter meets every u32 once in each 2^32 values.
+  expect long_counter().count(12_345) == 1 << 18
+}

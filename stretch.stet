@@ -52,6 +52,48 @@ pub fn Stretch.code_at(self, index: Int) -> u64 {
   }
 }
 
+// Returns how many of the stretch's codes are `code`. A run takes constant time.
+pub fn Stretch.occurrences(self, code: u64) -> Int {
+  if code > max_code(@width) { return 0 }
+  match @content {
+    :run(run) => occurrences_in_run(run, @count, @width, code)
+    :literal(bytes) => {
+      var found = 0
+      for index in 0..@count {
+        found += Int(load_code(bytes[index * @width..], @width) == code)
+      }
+
+      found
+    }
+  }
+}
+
+// Steps wrap around, so they can meet a code many times. This counts the indexes that solve
+// index * step = code - first, modulo 2^bits.
+fn occurrences_in_run(run: Run, count: Count, width: Width, code: u64) -> Int {
+  distance = step_between(run.first, code, width)
+  if run.step == 0 {
+    return if distance == 0 { count } else { 0 }
+  }
+
+  // Every multiple of the step ends in as many zero bits as the step does. Without those the step
+  // is odd, so there's one solution in each period of 2^(bits - zeros) indexes.
+  zeros = run.step.trailing_zeros()
+  if distance.trailing_zeros() < zeros { return 0 }
+  first_index = ((distance >> zeros) *% inverse(run.step >> zeros)) & (max_code(width) >> zeros)
+  if first_index >= u64(count) { return 0 }
+  period_bits = 8 * width - zeros
+  if period_bits == 64 { 1 } else { 1 + ((count - 1 - Int(first_index)) >> period_bits) }
+}
+
+// Returns the number that gives 1 when it's multiplied by `odd`, modulo 2^64. An odd number is its
+// own inverse in the lowest three bits, and each round of Newton's method doubles that.
+fn inverse(odd: u64) -> u64 {
+  var guess = odd
+  for _ in 0..5 { guess = guess *% (2 -% odd *% guess) }
+  guess
+}
+
 // The kind has the header's two lowest bits, so it never changes the header's size.
 pub fn header_size(count: Count) -> Int { varint_size(u64(count - 1) * 4) }
 

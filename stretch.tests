@@ -57,3 +57,35 @@ test "an impossible stretch is refused" {
   expect read([0x06, 7], 0, 1) is none  // The literal's second code is missing.
   expect read([0x80, 0x80, 0x80, 0x80, 0x80, 0x80, 0x80, 0x80, 0x04, 7], 0, 1) is none  // 2^56 + 1
 }
+
+test "counting agrees with stepping, for every one-byte step and code" {
+  count = each(1, 2, 100, 256, 257, 700)
+  for step in 0..256 {
+    var expected = [0; 256]
+    for index in 0..count { expected[(201 + index * step) % 256] += 1 }
+    run = run_of(1, count, 201, u64(step))
+    for code in 0..256 { expect run.occurrences(u64(code)) == expected[code] }
+    expect run.occurrences(256 + 201) == 0
+  }
+}
+
+test "counting agrees with stepping, at any width" (
+  width: Width,
+  first: u64,
+  odd: u64,
+  other: u64,
+) {
+  for zeros in 0..8 * width {
+    run = run_of(width, 20, first & max_code(width), ((odd | 1) <<% zeros) & max_code(width))
+    codes = codes_of(run)
+    for code in codes + [other & max_code(width), codes[19] ^ 1] {
+      expect run.occurrences(code) == codes.count(each => each == code)
+    }
+  }
+}
+
+test "a code is found at the very end of the longest run, and not just past it" {
+  step: u64 = 0x9e37_79b9_7f4a_7c15
+  run = run_of(8, max_count, 0, step)
+  expect run.occurrences(step *% (max_count - 1)) == 1 and run.occurrences(step *% max_count) == 0
+}
