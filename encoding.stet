@@ -96,6 +96,20 @@ pub fn Encoding.occurrences(self, code: u64) -> Int {
   found
 }
 
+// Copies the stretches that have the codes in start..end, and trims the first and the last.
+pub fn Encoding.slice(self, start: Size, end: Size) -> Encoding {
+  require start <= end <= @size
+
+  var sliced = Encoding { width: @width }
+  @each_stretch(start, end, located => {
+    low = max(start, located.start)
+    high = min(end, located.end())
+    sliced.push(located.stretch.slice(low - located.start, high - located.start))
+  })
+
+  sliced
+}
+
 // A stretch, and where it is: `start` counts codes, and `offset` and `end_offset` count bytes.
 pub data Located { stretch: Stretch, start: Size, offset: Size, end_offset: Size }
 

@@ -163,6 +163,14 @@ pub fn Packed.get(self, position: Int) -> T? fails UnknownCode {
 // Returns how many times a value occurs, in time that depends only on the encoding's size.
 pub fn Packed.count(self, value: T) -> Int { @encoding.occurrences(value.to_code()) }
 
+// Returns the values in start..end, still packed, or none if that range isn't within the sequence.
+pub fn Packed.slice(self, start: Int, end: Int) -> Packed<T>? {
+  claim (result is not none) == (0 <= start <= end <= @size())
+
+  if not (0 <= start <= end <= @size()) { return none }
+  Packed { encoding: @encoding.slice(start, end) }
+}
+
 // Returns a reader that's at the first value.
 pub fn Packed.reader(self) -> Reader<T> {
   Reader { encoding: @encoding, position: 0, current: none }

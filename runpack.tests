@@ -218,3 +218,25 @@ test "counting leaves a long run unexpanded" {
   // The step is odd, so the counter meets every u32 once in each 2^32 values.
   expect long_counter().count(12_345) == 1 << 18
 }
+
+test "every slice agrees with the plain list's, and is no larger than the whole" (seed: u32) {
+  values = model.sample(seed, 3, 6, 8).map(code => Raw<3> { code })
+  packed = pack(values)
+  for start in -1..=values.size + 1 {
+    for end in -1..=values.size + 1 {
+      sliced = packed.slice(start, end)
+      expect (sliced is none) == (values.slice(start, end) is none)
+      if sliced is some(part) {
+        expect part.unpack() == values[start..end] and part.byte_size() <= packed.byte_size()
+        expect from_bytes<Raw<3>>(part.to_bytes(), end - start).unpack() == values[start..end]
+      }
+    }
+  }
+}
+
+test "slicing leaves a long run unexpanded" {
+  counter = long_counter()
+  most = try counter.slice(2, (1 << 50) - 1)
+  expect most.size() == (1 << 50) - 3 and most.byte_size() == counter.byte_size()
+  expect (try most.slice(1 << 40, (1 << 40) + 3)).unpack() == [6, 9, 12]
+}

@@ -52,6 +52,19 @@ pub fn Stretch.code_at(self, index: Int) -> u64 {
   }
 }
 
+// Returns the codes in start..end, as one stretch. A lone code needs no step.
+pub fn Stretch.slice(self, start: Int, end: Int) -> Stretch {
+  require 0 <= start < end <= @count
+
+  content: Content = match @content {
+    :run(run) =>
+      :run(Run { first: @code_at(start), step: if end - start == 1 { 0 } else { run.step } })
+    :literal(bytes) => :literal(bytes[start * @width..end * @width])
+  }
+
+  Stretch { width: @width, count: end - start, content }
+}
+
 // Returns how many of the stretch's codes are `code`. A run takes constant time.
 pub fn Stretch.occurrences(self, code: u64) -> Int {
   if code > max_code(@width) { return 0 }
