@@ -110,6 +110,39 @@ pub fn Encoding.slice(self, start: Size, end: Size) -> Encoding {
   sliced
 }
 
+// Adds the other's codes at the end. The two stretches that meet become one if they can.
+pub fn Encoding.append(edit self, other: Encoding) {
+  require other.width == @width, @size + other.size <= stretch.max_count
+
+  other.each_stretch(0, other.size, located => {
+    if not (located.start == 0 and @extend_last(located.stretch)) { @push(located.stretch) }
+  })
+}
+
+// Makes `next` a part of the last stretch, or returns false if it can't be.
+fn Encoding.extend_last(edit self, next: Stretch) -> Bool {
+  if @size == 0 { return false }
+  last = @locate(@size - 1)
+  offset = last.offset
+  var rewritten = List<u8>()
+
+  if last.stretch.merged_run(next) is some(run) {
+    run.write(edit rewritten)
+    @body.replace_range(offset, @body.size, rewritten)
+  } else if last.stretch.content is :literal(held) and next.content is :literal(more) {
+    // The literal's codes stay where they are, so that many small appends don't each copy them.
+    codes_offset = last.end_offset - held.size
+    stretch.put_header(edit rewritten, :literal, last.stretch.count + next.count)
+    @body.replace_range(offset, codes_offset, rewritten)
+    @body.extend(more)
+  } else {
+    return false
+  }
+
+  @size += next.count
+  true
+}
+
 // A stretch, and where it is: `start` counts codes, and `offset` and `end_offset` count bytes.
 pub data Located { stretch: Stretch, start: Size, offset: Size, end_offset: Size }
 

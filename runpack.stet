@@ -111,6 +111,16 @@ UnknownCode is Shown {
   }
 }
 
+// The most values that a Packed can stand for.
+pub const max_size = stretch.max_count
+
+// A join would have more than `max_size` values.
+pub data TooLong {}
+
+TooLong is Shown {
+  fn text(self) -> Text { "a packed sequence can't have more than 2^56 values" }
+}
+
 // Why `from_bytes` refused its input.
 pub type Refusal = encoding.Refusal
 pub type WrongWidth = encoding.WrongWidth
@@ -169,6 +179,22 @@ pub fn Packed.slice(self, start: Int, end: Int) -> Packed<T>? {
 
   if not (0 <= start <= end <= @size()) { return none }
   Packed { encoding: @encoding.slice(start, end) }
+}
+
+// Returns these values and then the other's, still packed. It's never larger than the two apart.
+pub fn Packed.join(take self, other: Packed<T>) -> Packed<T> fails TooLong {
+  var joined = take self
+  joined.append(other)
+  joined
+}
+
+// Joins in place, in time that depends on the size of the other's encoding and not of this one's.
+pub fn Packed.append(edit self, other: Packed<T>) fails TooLong {
+  claim fails == (old @size() + other.size() > max_size)
+  claim if fails { identical(self, old self) }
+
+  if @size() + other.size() > max_size { fail TooLong {} }
+  @encoding.append(other.encoding)
 }
 
 // Returns a reader that's at the first value.

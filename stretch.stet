@@ -65,6 +65,23 @@ pub fn Stretch.slice(self, start: Int, end: Int) -> Stretch {
   Stretch { width: @width, count: end - start, content }
 }
 
+// Returns one run for this stretch and the next, if the next carries on where this one stops.
+pub fn Stretch.merged_run(self, next: Stretch) -> Stretch? {
+  require next.width == @width, @count + next.count <= max_count
+
+  step = step_between(@code_at(@count - 1), next.code_at(0), @width)
+  if not (@can_step_by(step) and next.can_step_by(step)) { return none }
+
+  // Any two lone codes make a run, but a long step would make it larger than a literal.
+  count = @count + next.count
+  if count == 2 and run_payload_size(step, @width) > 2 * @width { return none }
+  Stretch { width: @width, count, content: :run(Run { first: @code_at(0), step }) }
+}
+
+fn Stretch.can_step_by(self, step: u64) -> Bool {
+  @count == 1 or (@content is :run(run) and run.step == step)
+}
+
 // Returns how many of the stretch's codes are `code`. A run takes constant time.
 pub fn Stretch.occurrences(self, code: u64) -> Int {
   if code > max_code(@width) { return 0 }
