@@ -87,6 +87,7 @@ fn Starts.add(edit self, at: Size, cost: Int) {
 fn Starts.cheapest(self, end: Int) -> Start {
   var best = Start { at: 0, cost: Int.max_value() }
   for start in @kept {
+    if start.cost + 1 >= best.cost { break }  // No header is shorter than a byte.
     cost = start.cost + header_size(end - start.at)
     if cost < best.cost { best = Start { at: start.at, cost } }
   }
