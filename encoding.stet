@@ -60,6 +60,8 @@ Refusal is Shown {
 // Input that's larger than it need be is accepted, since slices and joins can be.
 pub fn from_bytes(bytes: [u8], width: Width, max_values: Size) -> Encoding fails Refusal {
   claim if succeeds { result.size <= max_values and result.width == width }
+  claim never panics
+  claim terminates
 
   found = bytes.first() else fail :damaged(0)
   if found != width { fail :wrong_width(WrongWidth { found, expected: width }) }

@@ -142,6 +142,8 @@ pub fn pack<T: Packable>(values: [T]) -> Packed<T> fails CodeTooWide {
 // refuses input that has more than `max_values`. Codes aren't mapped to values until they're read.
 pub fn from_bytes<T: Packable>(bytes: [u8], max_values: Size) -> Packed<T> fails Refusal {
   claim if succeeds { result.size() <= max_values }
+  claim never panics
+  claim terminates
 
   Packed { encoding: encoding.from_bytes(bytes, T.width, max_values) }
 }
