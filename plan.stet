@@ -4,14 +4,57 @@
 // stretch. Trying every start for that stretch would take quadratic time, but only a handful of
 // starts can ever win (see Starts), so this takes linear time.
 
-import ./stretch { Count, Width, header_size, run_payload_size, step_between }
+part proofs/plan
+
+import ./stretch { Count, Width, header_bytes, header_size, run_payload_size, step_between }
 
 // The next `count` codes, which are to be written as a run or else as a literal.
 pub data Piece { count: Count, is_run: Bool }
 
+// The bytes that the pieces take, or none unless they're a division of codes[..end].
+pub spec fn divided_size(codes: [u64], width: Width, pieces: [Piece], end: Int) -> Int? {
+  last = pieces.last() else return if end == 0 { some(0) } else { none }
+  start = end - last.count
+  if not fits(codes, width, last.is_run, start, end) { return none }
+  before = try divided_size(codes, width, pieces[..pieces.size - 1], start)
+  before + piece_size(codes, width, last.is_run, start, end)
+}
+
+// Any codes can be a literal, but those of a run all have to be one step apart.
+pub spec fn fits(codes: [u64], width: Width, is_run: Bool, start: Int, end: Int) -> Bool {
+  0 <= start < end <= codes.size
+    and (not is_run
+      or every i in start + 1..end { step_to(codes, width, i) == step_to(codes, width, end - 1) })
+}
+
+pub spec fn piece_size(codes: [u64], width: Width, is_run: Bool, start: Int, end: Int) -> Int {
+  count = end - start
+  payload = if is_run and count > 1 {
+    run_payload_size(step_to(codes, width, end - 1), width)
+  } else {
+    count * width
+  }
+
+  header_bytes(count) + payload
+}
+
+pub spec fn step_to(codes: [u64], width: Width, i: Int) -> u64 {
+  if 0 < i < codes.size { step_between(codes[i - 1], codes[i], width) } else { 0 }
+}
+
 // Of two divisions of the same size, this prefers the one that ends in a run, which is quicker to
 // count in. It returns a lone code as a literal, which is the same size as a repeat of one.
 pub fn cheapest_division(codes: [u64], width: Width) -> List<Piece> {
+  // It's a division of the codes, and no other is smaller.
+  claim divided_size(codes, width, result, codes.size) is not none
+  claim every other: List<Piece> {
+    if divided_size(codes, width, other, codes.size) is some(other_size) {
+      divided_size(codes, width, result, codes.size) is some(size) and size <= other_size
+    }
+  } by {
+    none_is_below_least(codes, width, other, codes.size)
+  }
+
   // The last piece of the cheapest division of each prefix: its count, negated if it's a literal.
   var last_pieces = List.filled(codes.size, 0)
   var literals = Starts {}, runs = Starts {}
@@ -19,43 +62,79 @@ pub fn cheapest_division(codes: [u64], width: Width) -> List<Piece> {
 
   // The sizes of the cheapest divisions of codes[..at] and codes[..at - 1].
   var size = 0, earlier_size = 0
+  spec var run_start = 0
 
   for at, code in codes {
+    invariant last_pieces.size == codes.size
+    invariant size == least(codes, width, at)
+      and (at == 0 or earlier_size == least(codes, width, at - 1))
+    invariant payload_size == run_payload_size(step, width)
+      and step == step_to(codes, width, at - 1)
+    invariant tracks(literals.kept, codes, width, width, 0, at)
+    invariant 0 <= run_start <= max(at - 1, 0) and steps_agree_from(codes, width, run_start, at)
+    invariant tracks(runs.kept, codes, width, 0, run_start, at - 1)
+    invariant every i in 0..at { is_best_last(codes, width, last_pieces[i], i + 1) }
+
     end = at + 1
 
     // Taking off the bytes of the codes before each start makes the starts comparable.
+    spec earlier_literals = literals.kept
     literals.add(at, size - at * width)
+    proof add_keeps_track(earlier_literals, literals.kept, codes, width, width, 0, at)
     literal = literals.cheapest(end)
     var best_size = literal.cost + end * width, last_piece = literal.at - end
+    proof finds_best(literals.kept, codes, width, width, 0, end, end, literal)
+    prove 0 <= literal.at < end
+      and best_size == size_with_last(codes, width, false, literal.at, end)
+    prove every start in 0..end { best_size <= size_with_last(codes, width, false, start, end) }
 
     if at > 0 {
       // Any two codes are a run. It can start further back only if the step hasn't changed.
       next_step = step_between(codes[at - 1], code, width)
       if next_step != step {
         runs.clear()
+        spec run_start = at - 1
         step = next_step
         payload_size = run_payload_size(step, width)
       }
 
+      spec earlier_runs = runs.kept
       runs.add(at - 1, earlier_size)
+      proof add_keeps_track(earlier_runs, runs.kept, codes, width, 0, run_start, at - 1)
       run = runs.cheapest(end)
+      proof finds_best(runs.kept, codes, width, 0, run_start, at, end, run)
+      prove steps_agree_from(codes, width, run_start, end)
+      prove every start in 0..at { fits(codes, width, true, start, end) == (start >= run_start) }
+      prove run.cost + payload_size == size_with_last(codes, width, true, run.at, end)
+      prove every start in run_start..at {
+        run.cost + payload_size <= size_with_last(codes, width, true, start, end)
+      }
+
       if run.cost + payload_size <= best_size {
         best_size = run.cost + payload_size
         last_piece = end - run.at
       }
     }
 
+    proof is_least(codes, width, last_piece, end, best_size)
     last_pieces[at] = last_piece
     earlier_size = size
     size = best_size
   }
 
-  trace_back(last_pieces)
+  pieces = trace_back(last_pieces)
+  proof traced_is_least(codes, width, last_pieces, codes.size)
+  pieces
 }
 
 fn trace_back(last_pieces: [Int]) -> List<Piece> {
+  claim result == traced(last_pieces, last_pieces.size)
+
   var pieces = List<Piece>(), end: Int = last_pieces.size
   while end > 0 {
+    invariant end <= last_pieces.size
+    invariant traced(last_pieces, last_pieces.size) == traced(last_pieces, end) + pieces.reversed()
+
     piece = Piece { count: last_pieces[end - 1].abs(), is_run: last_pieces[end - 1] > 0 }
     pieces.push(piece)
     end -= piece.count
@@ -75,18 +154,40 @@ data Start { at: Size, cost: Int }
 // header and one run's payload, since a stretch from the first start reaches it. So there are never
 // more than a few, however long the input is.
 type Starts { kept: List<Start> = [] }
+  claim every j in 0..@kept.size {
+    every i in 0..j { @kept[i].cost < @kept[j].cost }
+  }
 
 fn Starts.clear(edit self) { @kept.clear() }
 
 fn Starts.add(edit self, at: Size, cost: Int) {
-  while @kept.last() is some(last) and last.cost >= cost { @kept.pop() }
+  claim is_added(old @kept, @kept, at, cost)
+
+  while @kept.last() is some(last) and last.cost >= cost {
+    invariant @kept.size <= old @kept.size and @kept == (old @kept)[..@kept.size]
+    invariant every i in @kept.size..old @kept.size { (old @kept)[i].cost >= cost }
+
+    @kept.pop()
+  }
+
   @kept.push(Start { at, cost })
 }
 
 // Returns the best start for a stretch that ends at `end`, with its header added to its cost.
 fn Starts.cheapest(self, end: Int) -> Start {
-  var best = Start { at: 0, cost: Int.max_value() }
-  for start in @kept {
+  claim every start in @kept { result.cost <= start.cost + header_bytes(end - start.at) }
+  claim any start in @kept {
+    result.at == start.at and result.cost == start.cost + header_bytes(end - start.at)
+  }
+
+  var best = Start { at: @kept[0].at, cost: @kept[0].cost + header_size(end - @kept[0].at) }
+  for i in 1..@kept.size {
+    invariant every j in 0..i { best.cost <= @kept[j].cost + header_bytes(end - @kept[j].at) }
+    invariant any start in @kept {
+      best.at == start.at and best.cost == start.cost + header_bytes(end - start.at)
+    }
+
+    start = @kept[i]
     if start.cost + 1 >= best.cost { break }  // No header is shorter than a byte.
     cost = start.cost + header_size(end - start.at)
     if cost < best.cost { best = Start { at: start.at, cost } }

@@ -125,7 +125,19 @@ fn inverse(odd: u64) -> u64 {
 }
 
 // The kind has the header's two lowest bits, so it never changes the header's size.
-pub fn header_size(count: Count) -> Int { varint_size(u64(count - 1) * 4) }
+pub fn header_size(count: Count) -> Int {
+  claim result == header_bytes(count)
+
+  varint_size(u64(count - 1) * 4)
+}
+
+// The first byte of a header has room for a count of 32, and each further byte for 128 times more.
+pub spec fn header_bytes(count: Int) -> Int {
+  claim result >= 1
+  decreases max(count, 0)
+
+  if count <= 32 { 1 } else { 1 + header_bytes((count + 127) / 128) }
+}
 
 // The bytes that follow a run's header.
 pub fn run_payload_size(step: u64, width: Width) -> Int {

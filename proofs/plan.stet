@@ -1,0 +1,225 @@
+// Why `cheapest_division` finds the smallest division. `least` is the plain, quadratic recurrence.
+// No division is below it, the loop works it out, and tracing back gives a division of that size.
+part of plan
+
+// The size of the cheapest division of codes[..end].
+spec fn least(codes: [u64], width: Width, end: Int) -> Int {
+  decreases (max(end, 0), max(end, 0) + 1)
+
+  if end <= 0 { 0 } else { least_up_to(codes, width, end - 1, end) }
+}
+
+// The same, among the divisions whose last piece starts no later than `start`.
+spec fn least_up_to(codes: [u64], width: Width, start: Int, end: Int) -> Int {
+  require 0 <= start < end
+  decreases (end, start)
+
+  before = least(codes, width, start)
+  literal = before + piece_size(codes, width, false, start, end)
+  run = before + piece_size(codes, width, true, start, end)
+  best = if fits(codes, width, true, start, end) { min(literal, run) } else { literal }
+  if start == 0 { best } else { min(best, least_up_to(codes, width, start - 1, end)) }
+}
+
+spec fn size_with_last(codes: [u64], width: Width, is_run: Bool, start: Int, end: Int) -> Int {
+  least(codes, width, start) + piece_size(codes, width, is_run, start, end)
+}
+
+proof fn least_is_below(
+  codes: [u64],
+  width: Width,
+  is_run: Bool,
+  start: Int,
+  latest: Int,
+  end: Int,
+) {
+  require fits(codes, width, is_run, start, end), start <= latest < end
+
+  claim least_up_to(codes, width, latest, end) <= size_with_last(codes, width, is_run, start, end)
+
+  if start < latest { least_is_below(codes, width, is_run, start, latest - 1, end) }
+}
+
+proof fn none_is_below_least(codes: [u64], width: Width, pieces: [Piece], end: Int) {
+  claim if divided_size(codes, width, pieces, end) is some(size) {
+    least(codes, width, end) <= size
+  }
+
+  if pieces.last() is some(last) and fits(codes, width, last.is_run, end - last.count, end) {
+    none_is_below_least(codes, width, pieces[..pieces.size - 1], end - last.count)
+    least_is_below(codes, width, last.is_run, end - last.count, end - 1, end)
+  }
+}
+
+spec fn is_lower_bound(codes: [u64], width: Width, end: Int, size: Int) -> Bool {
+  (every start in 0..end { size <= size_with_last(codes, width, false, start, end) })
+    and every start in 0..end - 1 {
+      if fits(codes, width, true, start, end) {
+        size <= size_with_last(codes, width, true, start, end)
+      }
+    }
+}
+
+proof fn least_is_above(codes: [u64], width: Width, latest: Int, end: Int, size: Int) {
+  require 0 <= latest < end, is_lower_bound(codes, width, end, size)
+
+  claim size <= least_up_to(codes, width, latest, end)
+
+  prove size <= size_with_last(codes, width, false, latest, end)
+  prove if fits(codes, width, true, latest, end) {
+    size <= size_with_last(codes, width, true, latest, end)
+  }
+
+  if latest > 0 { least_is_above(codes, width, latest - 1, end, size) }
+}
+
+// Whether an entry of `last_pieces` is the last piece of a cheapest division of codes[..end].
+spec fn is_best_last(codes: [u64], width: Width, last: Int, end: Int) -> Bool {
+  fits(codes, width, last > 0, end - max(last, -last), end)
+    and least(codes, width, end)
+      == size_with_last(codes, width, last > 0, end - max(last, -last), end)
+}
+
+proof fn is_least(codes: [u64], width: Width, last: Int, end: Int, size: Int) {
+  require fits(codes, width, last > 0, end - max(last, -last), end),
+    size == size_with_last(codes, width, last > 0, end - max(last, -last), end),
+    is_lower_bound(codes, width, end, size)
+
+  claim size == least(codes, width, end) and is_best_last(codes, width, last, end)
+
+  least_is_above(codes, width, end - 1, end, size)
+  least_is_below(codes, width, last > 0, end - max(last, -last), end - 1, end)
+}
+
+// Whether `start` is the earliest place from which the codes up to `end` are one step apart.
+spec fn steps_agree_from(codes: [u64], width: Width, start: Int, end: Int) -> Bool {
+  (every i in start + 1..end { step_to(codes, width, i) == step_to(codes, width, end - 1) })
+    and (start == 0 or step_to(codes, width, start) != step_to(codes, width, end - 1))
+}
+
+// Whether the kept starts speak for all those in low..high: each is one of them, with its true
+// cost, and each of those is beaten or matched by one that's kept. `rate` is the bytes for each
+// code.
+spec fn tracks(kept: [Start], codes: [u64], width: Width, rate: Int, low: Int, high: Int) -> Bool {
+  (every start in kept {
+    low <= start.at < high and start.cost == least(codes, width, start.at) - start.at * rate
+  }) and every at in low..high { covers(kept, at, least(codes, width, at) - at * rate) }
+}
+
+spec fn covers(kept: [Start], at: Int, cost: Int) -> Bool {
+  any start in kept { start.at >= at and start.cost <= cost }
+}
+
+// What `Starts.add` does: it drops only starts that cost as much as the new one, or more.
+spec fn is_added(before: [Start], after: [Start], at: Int, cost: Int) -> Bool {
+  1 <= after.size <= before.size + 1
+    and after[after.size - 1].at == at
+    and after[after.size - 1].cost == cost
+    and (every i in 0..after.size - 1 { after[i] == before[i] })
+    and every i in after.size - 1..before.size { before[i].cost >= cost }
+}
+
+proof fn add_keeps_track(
+  before: [Start],
+  after: [Start],
+  codes: [u64],
+  width: Width,
+  rate: Int,
+  low: Int,
+  at: Int,
+) {
+  require low <= at,
+    tracks(before, codes, width, rate, low, at),
+    is_added(before, after, at, least(codes, width, at) - at * rate)
+
+  claim tracks(after, codes, width, rate, low, at + 1)
+
+  prove every other in low..at + 1 {
+    covers(after, other, least(codes, width, other) - other * rate)
+  } by {
+    add_keeps_cover(
+      before,
+      after,
+      at,
+      least(codes, width, at) - at * rate,
+      other,
+      least(codes, width, other) - other * rate,
+    )
+  }
+}
+
+proof fn add_keeps_cover(
+  before: [Start],
+  after: [Start],
+  at: Int,
+  cost: Int,
+  other: Int,
+  other_cost: Int,
+) {
+  require is_added(before, after, at, cost),
+    other <= at,
+    covers(before, other, other_cost) or cost <= other_cost
+
+  claim covers(after, other, other_cost)
+}
+
+proof fn finds_best(
+  kept: [Start],
+  codes: [u64],
+  width: Width,
+  rate: Int,
+  low: Int,
+  high: Int,
+  end: Int,
+  best: Start,
+) {
+  require tracks(kept, codes, width, rate, low, high),
+    every start in kept { best.cost <= start.cost + header_bytes(end - start.at) },
+    any start in kept {
+      best.at == start.at and best.cost == start.cost + header_bytes(end - start.at)
+    }
+
+  claim low <= best.at < high
+  claim best.cost == least(codes, width, best.at) - best.at * rate + header_bytes(end - best.at)
+  claim every at in low..high {
+    best.cost <= least(codes, width, at) - at * rate + header_bytes(end - at)
+  } by {
+    prove covers(kept, at, least(codes, width, at) - at * rate)
+    prove every start in kept {
+      if start.at >= at { header_bytes(end - start.at) <= header_bytes(end - at) }
+    } by {
+      headers_grow(end - start.at, end - at)
+    }
+  }
+}
+
+proof fn headers_grow(count: Int, larger: Int) {
+  require count <= larger
+
+  claim header_bytes(count) <= header_bytes(larger)
+  decreases max(count, 0)
+
+  if count > 32 { headers_grow((count + 127) / 128, (larger + 127) / 128) }
+}
+
+// The division of the first `end` codes that `last_pieces` describes.
+spec fn traced(last_pieces: [Int], end: Int) -> List<Piece> {
+  if not (0 < end <= last_pieces.size) { return [] }
+  last = last_pieces[end - 1]
+  count = max(last, -last)
+  if not (1 <= count <= 1 << 56) { return [] }
+  traced(last_pieces, end - count) + [Piece { count, is_run: last > 0 }]
+}
+
+proof fn traced_is_least(codes: [u64], width: Width, last_pieces: [Int], end: Int) {
+  require 0 <= end <= last_pieces.size <= 1 << 56,
+    every i in 0..last_pieces.size { is_best_last(codes, width, last_pieces[i], i + 1) }
+
+  claim divided_size(codes, width, traced(last_pieces, end), end) == some(least(codes, width, end))
+
+  if end > 0 {
+    last = last_pieces[end - 1]
+    prove is_best_last(codes, width, last, end)
+    traced_is_least(codes, width, last_pieces, end - max(last, -last))
+  }
+}
