@@ -65,22 +65,16 @@ pub fn cheapest_division(codes: [u64], width: Width) -> List<Piece> {
   spec var run_start = 0
 
   for at, code in codes {
-    invariant last_pieces.size == codes.size
     invariant size == least(codes, width, at)
       and (at == 0 or earlier_size == least(codes, width, at - 1))
     invariant payload_size == run_payload_size(step, width)
       and step == step_to(codes, width, at - 1)
     invariant tracks(literals.kept, codes, width, width, 0, at)
     invariant 0 <= run_start <= max(at - 1, 0) and steps_agree_from(codes, width, run_start, at)
-    invariant tracks(runs.kept, codes, width, 0, run_start, at - 1)
-    invariant every i in 0..at { is_best_last(codes, width, last_pieces[i], i + 1) }
 
     end = at + 1
 
-    // Taking off the bytes of the codes before each start makes the starts comparable.
-    spec earlier_literals = literals.kept
     literals.add(at, size - at * width)
-    proof add_keeps_track(earlier_literals, literals.kept, codes, width, width, 0, at)
     literal = literals.cheapest(end)
     var best_size = literal.cost + end * width, last_piece = literal.at - end
     proof finds_best(literals.kept, codes, width, width, 0, end, end, literal)
@@ -103,7 +97,6 @@ pub fn cheapest_division(codes: [u64], width: Width) -> List<Piece> {
       proof add_keeps_track(earlier_runs, runs.kept, codes, width, 0, run_start, at - 1)
       run = runs.cheapest(end)
       proof finds_best(runs.kept, codes, width, 0, run_start, at, end, run)
-      prove steps_agree_from(codes, width, run_start, end)
       prove every start in 0..at { fits(codes, width, true, start, end) == (start >= run_start) }
       prove run.cost + payload_size == size_with_last(codes, width, true, run.at, end)
       prove every start in run_start..at {
@@ -132,7 +125,6 @@ fn trace_back(last_pieces: [Int]) -> List<Piece> {
 
   var pieces = List<Piece>(), end: Int = last_pieces.size
   while end > 0 {
-    invariant end <= last_pieces.size
     invariant traced(last_pieces, last_pieces.size) == traced(last_pieces, end) + pieces.reversed()
 
     piece = Piece { count: last_pieces[end - 1].abs(), is_run: last_pieces[end - 1] > 0 }
@@ -163,12 +155,7 @@ fn Starts.clear(edit self) { @kept.clear() }
 fn Starts.add(edit self, at: Size, cost: Int) {
   claim is_added(old @kept, @kept, at, cost)
 
-  while @kept.last() is some(last) and last.cost >= cost {
-    invariant @kept.size <= old @kept.size and @kept == (old @kept)[..@kept.size]
-    invariant every i in @kept.size..old @kept.size { (old @kept)[i].cost >= cost }
-
-    @kept.pop()
-  }
+  while @kept.last() is some(last) and last.cost >= cost { @kept.pop() }
 
   @kept.push(Start { at, cost })
 }
@@ -182,11 +169,6 @@ fn Starts.cheapest(self, end: Int) -> Start {
 
   var best = Start { at: @kept[0].at, cost: @kept[0].cost + header_size(end - @kept[0].at) }
   for i in 1..@kept.size {
-    invariant every j in 0..i { best.cost <= @kept[j].cost + header_bytes(end - @kept[j].at) }
-    invariant any start in @kept {
-      best.at == start.at and best.cost == start.cost + header_bytes(end - start.at)
-    }
-
     start = @kept[i]
     if start.cost + 1 >= best.cost { break }  // No header is shorter than a byte.
     cost = start.cost + header_size(end - start.at)

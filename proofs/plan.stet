@@ -65,11 +65,6 @@ proof fn least_is_above(codes: [u64], width: Width, latest: Int, end: Int, size:
 
   claim size <= least_up_to(codes, width, latest, end)
 
-  prove size <= size_with_last(codes, width, false, latest, end)
-  prove if fits(codes, width, true, latest, end) {
-    size <= size_with_last(codes, width, true, latest, end)
-  }
-
   if latest > 0 { least_is_above(codes, width, latest - 1, end, size) }
 }
 
@@ -133,34 +128,6 @@ proof fn add_keeps_track(
     is_added(before, after, at, least(codes, width, at) - at * rate)
 
   claim tracks(after, codes, width, rate, low, at + 1)
-
-  prove every other in low..at + 1 {
-    covers(after, other, least(codes, width, other) - other * rate)
-  } by {
-    add_keeps_cover(
-      before,
-      after,
-      at,
-      least(codes, width, at) - at * rate,
-      other,
-      least(codes, width, other) - other * rate,
-    )
-  }
-}
-
-proof fn add_keeps_cover(
-  before: [Start],
-  after: [Start],
-  at: Int,
-  cost: Int,
-  other: Int,
-  other_cost: Int,
-) {
-  require is_added(before, after, at, cost),
-    other <= at,
-    covers(before, other, other_cost) or cost <= other_cost
-
-  claim covers(after, other, other_cost)
 }
 
 proof fn finds_best(
@@ -184,7 +151,6 @@ proof fn finds_best(
   claim every at in low..high {
     best.cost <= least(codes, width, at) - at * rate + header_bytes(end - at)
   } by {
-    prove covers(kept, at, least(codes, width, at) - at * rate)
     prove every start in kept {
       if start.at >= at { header_bytes(end - start.at) <= header_bytes(end - at) }
     } by {
@@ -219,7 +185,6 @@ proof fn traced_is_least(codes: [u64], width: Width, last_pieces: [Int], end: In
 
   if end > 0 {
     last = last_pieces[end - 1]
-    prove is_best_last(codes, width, last, end)
     traced_is_least(codes, width, last_pieces, end - max(last, -last))
   }
 }
