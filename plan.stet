@@ -72,8 +72,15 @@ pub fn cheapest_division(codes: [u64], width: Width) -> List<Piece> {
     invariant tracks(literals.kept, codes, width, width, 0, at)
     invariant 0 <= run_start <= max(at - 1, 0) and steps_agree_from(codes, width, run_start, at)
 
+    // The current run can start anywhere from run_start on.
+    invariant tracks(runs.kept, codes, width, 0, run_start, at - 1)
+
+    // Each entry so far ends a cheapest division of its prefix.
+    invariant every i in 0..at { is_best_last(codes, width, last_pieces[i], i + 1) }
+
     end = at + 1
 
+    // Taking off the bytes of the codes before each start makes the starts comparable.
     literals.add(at, size - at * width)
     literal = literals.cheapest(end)
     var best_size = literal.cost + end * width, last_piece = literal.at - end
