@@ -10,6 +10,8 @@
 // Codes are little-endian. Steps wrap around at the width, so with one byte, 254, 255, 0, 1 is
 // steady. That's what lets a signed number climb through zero in one stretch.
 
+part proofs/stretch
+
 import leb128
 
 // The most values that one encoding can stand for, which is the largest Size.
@@ -34,7 +36,16 @@ pub data Stretch { width: Width, count: Count, content: Content }
 pub fn max_code(width: Width) -> u64 { u64.max_value() >> (64 - 8 * width) }
 
 // The step that leads from one code to the next.
-pub fn step_between(code: u64, next: u64, width: Width) -> u64 { (next -% code) & max_code(width) }
+pub fn step_between(code: u64, next: u64, width: Width) -> u64 {
+  claim result <= max_code(width)
+  claim if next <= max_code(width) { advance(code, result, 1, width) == next } by bits
+
+  (next -% code) & max_code(width)
+}
+
+fn advance(code: u64, step: u64, times: Size, width: Width) -> u64 {
+  (code +% step *% u64(times)) & max_code(width)
+}
 
 pub fn Stretch.kind(self) -> Kind {
   match @content {
@@ -47,7 +58,7 @@ pub fn Stretch.code_at(self, index: Int) -> u64 {
   require 0 <= index < @count
 
   match @content {
-    :run(run) => (run.first +% run.step *% u64(index)) & max_code(@width)
+    :run(run) => advance(run.first, run.step, index, @width)
     :literal(bytes) => load_code(bytes[index * @width..], @width)
   }
 }
@@ -55,6 +66,11 @@ pub fn Stretch.code_at(self, index: Int) -> u64 {
 // Returns the codes in start..end, as one stretch. A lone code needs no step.
 pub fn Stretch.slice(self, start: Int, end: Int) -> Stretch {
   require 0 <= start < end <= @count
+
+  claim result.width == @width and result.count == end - start
+  claim every i in 0..end - start { result.code_at(i) == @code_at(start + i) } by {
+    slices_agree(self, result, start, i)
+  }
 
   content: Content = match @content {
     :run(run) =>
@@ -69,12 +85,19 @@ pub fn Stretch.slice(self, start: Int, end: Int) -> Stretch {
 pub fn Stretch.merged_run(self, next: Stretch) -> Stretch? {
   require next.width == @width, @count + next.count <= max_count
 
+  claim if result is some(run) {
+    run.count == @count + next.count
+      and (every i in 0..@count { run.code_at(i) == @code_at(i) })
+      and every i in 0..next.count { run.code_at(@count + i) == next.code_at(i) }
+  }
+
   step = step_between(@code_at(@count - 1), next.code_at(0), @width)
   if not (@can_step_by(step) and next.can_step_by(step)) { return none }
 
   // Any two lone codes make a run, but a long step would make it larger than a literal.
   count = @count + next.count
   if count == 2 and run_payload_size(step, @width) > 2 * @width { return none }
+  proof runs_merge(self, next, step)
   Stretch { width: @width, count, content: :run(Run { first: @code_at(0), step }) }
 }
 
@@ -141,14 +164,26 @@ pub spec fn header_bytes(count: Int) -> Int {
 
 // The bytes that follow a run's header.
 pub fn run_payload_size(step: u64, width: Width) -> Int {
+  require step <= max_code(width)
+
+  claim never panics
+
   if step == 0 { width } else { width + varint_size(to_zigzag(step, width)) }
 }
 
 pub fn Stretch.write(self, edit out: List<u8>) {
+  // It takes the number of bytes that the choice of a division counts on.
+  claim out.size - old out.size
+    == header_bytes(@count) + match @content {
+      :run(run) => run_payload_size(run.step, @width)
+      :literal(_) => @count * @width
+    }
+
   put_header(edit out, @kind(), @count)
   match @content {
     :run(run) => {
       put_code(edit out, run.first, @width)
+      proof varint_takes(to_zigzag(run.step, @width))
       if run.step != 0 { leb128.put(edit out, to_zigzag(run.step, @width)) }
     }
     :literal(bytes) => out.extend(bytes)
@@ -181,7 +216,11 @@ pub fn read(bytes: [u8], offset: Size, width: Width) -> (Stretch, Size)? {
 }
 
 pub fn put_header(edit out: List<u8>, kind: Kind, count: Count) {
-  leb128.put(edit out, u64(count - 1) * 4 + u64(Int(kind)))
+  claim out.size == old out.size + header_bytes(count)
+
+  header = u64(count - 1) * 4 + u64(Int(kind))
+  proof header_takes(count, Int(header))
+  leb128.put(edit out, header)
 }
 
 // Writing a whole word and then dropping the rest of it is faster than writing byte by byte.
@@ -198,6 +237,10 @@ pub fn varint_size(number: u64) -> Int { ((number | 1).bit_width() + 6) / 7 }
 // Numbers the steps 0, -1, 1, -2, 2… as 0, 1, 2, 3, 4…, so that a small fall is as short as a small
 // rise. A step in the upper half of the width's range is a fall.
 fn to_zigzag(step: u64, width: Width) -> u64 {
+  require step <= max_code(width)
+
+  claim result <= max_code(width) and from_zigzag(result, width) == step
+
   if step <= max_code(width) / 2 { step * 2 } else { (max_code(width) - step) * 2 + 1 }
 }
 

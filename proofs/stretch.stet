@@ -1,0 +1,129 @@
+// The arithmetic behind stretch.stet's claims.
+part of stretch
+
+proof fn varint_takes(number: u64) {
+  claim leb128.encoding(Int(number)).size == varint_size(number) by { unfold leb128.encoding 10 }
+}
+
+proof fn header_takes(count: Int, header: Int) {
+  require count >= 1, (count - 1) * 4 <= header < count * 4
+
+  claim leb128.encoding(header).size == header_bytes(count)
+  decreases count
+
+  if count > 32 { header_takes((count + 127) / 128, header / 128) }
+}
+
+proof fn products_add(step: u64, a: Size, b: Size) {
+  claim step *% u64(a + b) == step *% u64(a) +% step *% u64(b)
+
+  prove Int(step) * (a + b) == Int(step) * a + Int(step) * b
+}
+
+proof fn early_mask_is_harmless(code: u64, x: u64, y: u64, width: Width) {
+  claim (((code +% x) & max_code(width)) +% y) & max_code(width)
+    == (code +% (x +% y)) & max_code(width) by bits
+}
+
+proof fn advances_add(code: u64, step: u64, a: Size, b: Size, width: Width) {
+  require a + b <= max_count
+
+  claim advance(advance(code, step, a, width), step, b, width) == advance(code, step, a + b, width)
+
+  products_add(step, a, b)
+  early_mask_is_harmless(code, step *% u64(a), step *% u64(b), width)
+}
+
+proof fn first_steps(code: u64, step: u64, next: u64, width: Width) {
+  require code <= max_code(width), next <= max_code(width)
+
+  claim advance(code, step, 0, width) == code by bits
+  claim advance(code, step_between(code, next, width), 1, width) == next by bits
+}
+
+proof fn codes_fit(stretch: Stretch, i: Int) {
+  require 0 <= i < stretch.count
+
+  claim stretch.code_at(i) <= max_code(stretch.width)
+}
+
+proof fn slices_agree(whole: Stretch, sliced: Stretch, start: Int, i: Int) {
+  require 0 <= start,
+    0 <= i < sliced.count,
+    start + sliced.count <= whole.count,
+    sliced.width == whole.width,
+    match whole.content {
+      :run(run) => sliced.content is :run(rest)
+        and rest.first == whole.code_at(start)
+        and (sliced.count == 1 or rest.step == run.step)
+      :literal(bytes) => sliced.content is :literal(rest)
+        and rest == bytes[start * whole.width..(start + sliced.count) * whole.width]
+    }
+
+  claim sliced.code_at(i) == whole.code_at(start + i)
+
+  width = whole.width
+  if whole.content is :run(run) and sliced.content is :run(rest) {
+    advances_add(run.first, run.step, start, i, width)
+    first_steps(rest.first, rest.step, 0, width)
+    first_steps(rest.first, run.step, 0, width)
+  }
+
+  if whole.content is :literal(bytes) and sliced.content is :literal(rest) {
+    prove (i + 1) * width <= sliced.count * width
+    prove (start + i) * width == start * width + i * width
+    loads_agree(rest[i * width..], bytes[(start + i) * width..], width)
+  }
+}
+
+// A load reads past its code, but what it finds there makes no difference.
+proof fn loads_agree(a: [u8], b: [u8], width: Width) {
+  require width <= a.size <= 1 << 48,
+    width <= b.size <= 1 << 48,
+    every k in 0..width { a[k] == b[k] }
+
+  claim load_code(a, width) == load_code(b, width)
+
+  low_bytes_agree(a.load_le64_padded(), b.load_le64_padded(), width)
+}
+
+proof fn low_bytes_agree(x: u64, y: u64, width: Width) {
+  require every k in 0..8 { k >= width or u8.wrap(x >> (8 * k)) == u8.wrap(y >> (8 * k)) }
+
+  claim x & max_code(width) == y & max_code(width) by bits
+}
+
+proof fn steps_from_first(stretch: Stretch, step: u64, i: Int) {
+  require stretch.can_step_by(step), 0 <= i < stretch.count
+
+  claim stretch.code_at(i) == advance(stretch.code_at(0), step, i, stretch.width)
+
+  codes_fit(stretch, 0)
+  first_steps(stretch.code_at(0), step, 0, stretch.width)
+  if stretch.content is :run(run) { first_steps(run.first, run.step, 0, stretch.width) }
+}
+
+proof fn runs_merge(a: Stretch, b: Stretch, step: u64) {
+  require a.width == b.width,
+    a.count + b.count <= max_count,
+    a.can_step_by(step),
+    b.can_step_by(step),
+    step == step_between(a.code_at(a.count - 1), b.code_at(0), a.width)
+
+  claim every i in 0..a.count { advance(a.code_at(0), step, i, a.width) == a.code_at(i) } by {
+    steps_from_first(a, step, i)
+  }
+
+  claim every i in 0..b.count {
+    advance(a.code_at(0), step, a.count + i, a.width) == b.code_at(i)
+  } by {
+    steps_from_first(b, step, i)
+    advances_add(a.code_at(0), step, a.count, i, a.width)
+  }
+
+  codes_fit(a, a.count - 1)
+  codes_fit(b, 0)
+  steps_from_first(a, step, a.count - 1)
+  first_steps(a.code_at(a.count - 1), step, b.code_at(0), a.width)
+  advances_add(a.code_at(0), step, a.count - 1, 1, a.width)
+}
