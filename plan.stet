@@ -85,9 +85,6 @@ pub fn cheapest_division(codes: [u64], width: Width) -> List<Piece> {
     literal = literals.cheapest(end)
     var best_size = literal.cost + end * width, last_piece = literal.at - end
     proof finds_best(literals.kept, codes, width, width, 0, end, end, literal)
-    prove 0 <= literal.at < end
-      and best_size == size_with_last(codes, width, false, literal.at, end)
-    prove every start in 0..end { best_size <= size_with_last(codes, width, false, start, end) }
 
     if at > 0 {
       // Any two codes are a run. It can start further back only if the step hasn't changed.
@@ -104,11 +101,6 @@ pub fn cheapest_division(codes: [u64], width: Width) -> List<Piece> {
       proof add_keeps_track(earlier_runs, runs.kept, codes, width, 0, run_start, at - 1)
       run = runs.cheapest(end)
       proof finds_best(runs.kept, codes, width, 0, run_start, at, end, run)
-      prove every start in 0..at { fits(codes, width, true, start, end) == (start >= run_start) }
-      prove run.cost + payload_size == size_with_last(codes, width, true, run.at, end)
-      prove every start in run_start..at {
-        run.cost + payload_size <= size_with_last(codes, width, true, start, end)
-      }
 
       if run.cost + payload_size <= best_size {
         best_size = run.cost + payload_size

@@ -14,12 +14,6 @@ proof fn header_takes(count: Int, header: Int) {
   if count > 32 { header_takes((count + 127) / 128, header / 128) }
 }
 
-proof fn products_add(step: u64, a: Size, b: Size) {
-  claim step *% u64(a + b) == step *% u64(a) +% step *% u64(b)
-
-  prove Int(step) * (a + b) == Int(step) * a + Int(step) * b
-}
-
 proof fn early_mask_is_harmless(code: u64, x: u64, y: u64, width: Width) {
   claim (((code +% x) & max_code(width)) +% y) & max_code(width)
     == (code +% (x +% y)) & max_code(width) by bits
@@ -30,7 +24,6 @@ proof fn advances_add(code: u64, step: u64, a: Size, b: Size, width: Width) {
 
   claim advance(advance(code, step, a, width), step, b, width) == advance(code, step, a + b, width)
 
-  products_add(step, a, b)
   early_mask_is_harmless(code, step *% u64(a), step *% u64(b), width)
 }
 
@@ -66,12 +59,9 @@ proof fn slices_agree(whole: Stretch, sliced: Stretch, start: Int, i: Int) {
   if whole.content is :run(run) and sliced.content is :run(rest) {
     advances_add(run.first, run.step, start, i, width)
     first_steps(rest.first, rest.step, 0, width)
-    first_steps(rest.first, run.step, 0, width)
   }
 
   if whole.content is :literal(bytes) and sliced.content is :literal(rest) {
-    prove (i + 1) * width <= sliced.count * width
-    prove (start + i) * width == start * width + i * width
     loads_agree(rest[i * width..], bytes[(start + i) * width..], width)
   }
 }
@@ -98,7 +88,6 @@ proof fn steps_from_first(stretch: Stretch, step: u64, i: Int) {
 
   claim stretch.code_at(i) == advance(stretch.code_at(0), step, i, stretch.width)
 
-  codes_fit(stretch, 0)
   first_steps(stretch.code_at(0), step, 0, stretch.width)
   if stretch.content is :run(run) { first_steps(run.first, run.step, 0, stretch.width) }
 }
@@ -110,9 +99,7 @@ proof fn runs_merge(a: Stretch, b: Stretch, step: u64) {
     b.can_step_by(step),
     step == step_between(a.code_at(a.count - 1), b.code_at(0), a.width)
 
-  claim every i in 0..a.count { advance(a.code_at(0), step, i, a.width) == a.code_at(i) } by {
-    steps_from_first(a, step, i)
-  }
+  claim every i in 0..a.count { advance(a.code_at(0), step, i, a.width) == a.code_at(i) }
 
   claim every i in 0..b.count {
     advance(a.code_at(0), step, a.count + i, a.width) == b.code_at(i)
@@ -122,8 +109,5 @@ proof fn runs_merge(a: Stretch, b: Stretch, step: u64) {
   }
 
   codes_fit(a, a.count - 1)
-  codes_fit(b, 0)
-  steps_from_first(a, step, a.count - 1)
-  first_steps(a.code_at(a.count - 1), step, b.code_at(0), a.width)
   advances_add(a.code_at(0), step, a.count - 1, 1, a.width)
 }
