@@ -16,3 +16,11 @@
 4. None of those four expands a run, so a run of a trillion values costs no more than one of ten.
 5. Input that stands for more values than my limit is refused before any value is produced.
 6. Damaged or hostile bytes never crash or hang my program.
+
+## Other rules
+- Two values are the same if their codes are, so `count` tells 0.0 from -0.0, and can count a NaN.
+- A reader that fails on an unknown code has moved past that value, and can go on.
+- Skipping past the end stops at the end, and `skip` returns how many values it passed.
+- Loading accepts input that's larger than it need be, such as padded varints, and refuses bytes
+  after the last stretch.
+- Saved bytes record the width but not the type, so they load as any type of that width.
