@@ -324,3 +324,18 @@ test "any series of slices, joins and reloads agrees with a plain list" (edits: 
     expect packed.count(value) == plain.count(each => each == value)
   }
 }
+
+test "a flag's code is 0 or 1" {
+  expect from_bytes<Bool>([1, 1, 0, 2], 1).unpack() fails UnknownCode { position: 0, code: 2 }
+}
+
+test "each failure explains itself" {
+  expect "{CodeTooWide { position: 4, code: 256, width: 1 }}"
+    == "value 4 has the code 256, which doesn't fit in 1 byte"
+  expect "{UnknownCode { position: 4, code: 9 }}"
+    == "value 4 has the code 9, which stands for nothing"
+  expect "{TooLong {}}" == "a packed sequence can't have more than 2^56 values"
+  expect "{Refusal.damaged(3)}" == "the packed values are damaged at byte 3"
+  expect "{Refusal.wrong_width(WrongWidth { found: 1, expected: 2 })}"
+    == "the packed values have a width of 1, and not 2"
+}
