@@ -31,6 +31,41 @@ test "a counter that falls through zero is one stretch" {
   expect round_trip(values) == values
 }
 
+// Data that was saved earlier has to go on loading, so these bytes must never change.
+fn check_saved<T: Packable + Equal>(values: [T], bytes: [u8]) {
+  expect pack(values).to_bytes() == bytes
+  expect from_bytes<T>(bytes, values.size).unpack() == values
+}
+
+test "the saved bytes of flags" {
+  check_saved<Bool>([true, false, true], [1, 3, 0x0a, 1, 0, 1])
+}
+
+test "the saved bytes of unsigned numbers are little-endian" {
+  check_saved<u8>([0xf1], [1, 1, 0x02, 0xf1])
+  check_saved<u16>([0xf201], [2, 1, 0x02, 1, 0xf2])
+  check_saved<u32>([0xf403_0201], [4, 1, 0x02, 1, 2, 3, 0xf4])
+  check_saved<u64>([0xf807_0605_0403_0201], [8, 1, 0x02, 1, 2, 3, 4, 5, 6, 7, 0xf8])
+}
+
+test "the saved bytes of signed numbers are their two's complement" {
+  check_saved<i8>([5], [1, 1, 0x02, 5])
+  check_saved<i8>([-2], [1, 1, 0x02, 0xfe])
+  check_saved<i16>([0x0201], [2, 1, 0x02, 1, 2])
+  check_saved<i16>([-2], [2, 1, 0x02, 0xfe, 0xff])
+  check_saved<i32>([0x0403_0201], [4, 1, 0x02, 1, 2, 3, 4])
+  check_saved<i32>([-2], [4, 1, 0x02, 0xfe, 0xff, 0xff, 0xff])
+  check_saved<Int>([0x0807_0605_0403_0201], [8, 1, 0x02, 1, 2, 3, 4, 5, 6, 7, 8])
+  check_saved<Int>([-2], [8, 1, 0x02, 0xfe, 0xff, 0xff, 0xff, 0xff, 0xff, 0xff, 0xff])
+}
+
+test "the saved bytes of floats are their IEEE 754 bits" {
+  check_saved<F32>([0.1], [4, 1, 0x02, 0xcd, 0xcc, 0xcc, 0x3d])
+  check_saved<F32>([-2.5], [4, 1, 0x02, 0, 0, 0x20, 0xc0])
+  check_saved<F64>([0.1], [8, 1, 0x02, 0x9a, 0x99, 0x99, 0x99, 0x99, 0x99, 0xb9, 0x3f])
+  check_saved<F64>([-2.5], [8, 1, 0x02, 0, 0, 0, 0, 0, 0, 0x04, 0xc0])
+}
+
 test "flags and labels come back as they were" (flags: List<Bool>, statuses: List<Status>) {
   expect round_trip(flags) == flags and round_trip(statuses) == statuses
 }
