@@ -115,6 +115,18 @@ test "at every width, a fresh encoding is exact and as small as can be" (seed: u
   check_fresh_encoding<8>(seed)
 }
 
+// No three neighbors are steady, so any part of it is packed as one literal.
+fn noise(count: Int) -> List<u8> { List.filled_by(count, i => u8(100 + i % 2 * 100)) }
+
+test "a long spell of any kind is one stretch, on both sides of each header size" {
+  count = each(32, 4096, 524_288) + each(0, 1)
+  preamble_size = if count < 128 { 2 } else if count < 16_384 { 3 } else { 4 }
+  overhead = preamble_size + model.header_size(count)
+  expect pack(List.filled(count, u32(7))).to_bytes().size == overhead + 4
+  expect pack(List.filled_by(count, i => u32(3 * i))).to_bytes().size == overhead + 5
+  expect pack(noise(count)).to_bytes().size == overhead + count
+}
+
 test "a code that's too wide is refused, and not cut short" {
   expect pack([Raw<1> { code: 255 }, Raw<1> { code: 256 }]) fails CodeTooWide {
     position: 1,
@@ -131,6 +143,10 @@ test "what was saved loads again, if the limit allows that many values" (seed: u
   loaded = from_bytes<Raw<3>>(bytes, values.size)
   expect loaded.unpack() == values and loaded.to_bytes() == bytes
   expect from_bytes<Raw<3>>(bytes, values.size - 1) fails :over_limit(_)
+}
+
+test "saved bytes load as any type of their width" {
+  expect from_bytes<i16>(pack([u16(0xfffe)]).to_bytes(), 1).unpack() == [-2]
 }
 
 test "an empty sequence loads under a limit of 0" {
@@ -249,6 +265,13 @@ test "count agrees with the plain list" (seed: u32, absent: u16) {
   expect pack(List<u16>()).count(absent) == 0
 }
 
+test "count tells 0.0 from -0.0, and can count a NaN" {
+  minus_zero = F64.from_bits(1 << 63)
+  nan = F64.from_bits(0x7ff8 << 48)
+  packed = pack([0.0, minus_zero, minus_zero, nan, nan, nan])
+  expect packed.count(0.0) == 1 and packed.count(minus_zero) == 2 and packed.count(nan) == 3
+}
+
 test "counting leaves a long run unexpanded" {
   // The step is odd, so the counter meets every u32 once in each 2^32 values.
   expect long_counter().count(12_345) == 1 << 18
@@ -296,6 +319,13 @@ test "a join mends a cut through any kind of stretch" {
     joined = (try whole.slice(0, cut)).join(try whole.slice(cut, 120))
     expect joined.to_bytes() == whole.to_bytes()
   }
+}
+
+test "two literals are joined as one, on both sides of each header size" {
+  cut = each(32, 4096, 524_288) + each(-3, 0, 1)
+  values = noise(cut + 3)
+  joined = pack(values[..cut]).join(pack(values[cut..]))
+  expect joined.unpack() == values and joined.to_bytes() == pack(values).to_bytes()
 }
 
 test "a counter that's appended a value at a time stays one stretch" {
