@@ -10,7 +10,7 @@
 // Codes are little-endian. Steps wrap around at the width, so with one byte, 254, 255, 0, 1 is
 // steady. That's what lets a signed number climb through zero in one stretch.
 
-part proofs/stretch
+part sketch, proofs/stretch
 
 import leb128
 
@@ -57,6 +57,9 @@ pub fn Stretch.kind(self) -> Kind {
 pub fn Stretch.code_at(self, index: Int) -> u64 {
   require 0 <= index < @count
 
+  claim result == @codes()[index] by { unfold @sketch().codes() }
+
+  proof if @content is :literal(bytes) { loads_stored_code(bytes, @count, @width, index) }
   match @content {
     :run(run) => advance(run.first, run.step, index, @width)
     :literal(bytes) => load_code(bytes[index * @width..], @width)
@@ -172,6 +175,8 @@ pub fn run_payload_size(step: u64, width: Width) -> Int {
 }
 
 pub fn Stretch.write(self, edit out: List<u8>) {
+  claim out == old out + @sketch().bytes() by { unfold @sketch().bytes() }
+
   // It takes the number of bytes that the choice of a division counts on.
   claim out.size - old out.size
     == header_bytes(@count) + match @content {
@@ -216,6 +221,7 @@ pub fn read(bytes: [u8], offset: Size, width: Width) -> (Stretch, Size)? {
 }
 
 pub fn put_header(edit out: List<u8>, kind: Kind, count: Count) {
+  claim out == old out + saved_header(kind, count)
   claim out.size == old out.size + header_bytes(count)
 
   header = u64(count - 1) * 4 + u64(Int(kind))
@@ -225,6 +231,8 @@ pub fn put_header(edit out: List<u8>, kind: Kind, count: Count) {
 
 // Writing a whole word and then dropping the rest of it is faster than writing byte by byte.
 pub fn put_code(edit out: List<u8>, code: u64, width: Width) {
+  claim out == old out + saved_code(code, width)
+
   end = out.size + width
   out.put_le64(code)
   out.truncate(end)

@@ -111,3 +111,101 @@ proof fn runs_merge(a: Stretch, b: Stretch, step: u64) {
   codes_fit(a, a.count - 1)
   advances_add(a.code_at(0), step, a.count - 1, 1, a.width)
 }
+
+proof fn word_is(bytes: [u8], number: u64, width: Width) {
+  require bytes.size == width, every k in 0..width { bytes[k] == u8.wrap(number >> (8 * k)) }
+
+  claim word(bytes) == number & max_code(width)
+
+  prove every k in 0..8 { u8.wrap(word(bytes) >> (8 * k)) == (bytes.get(k) else 0) } by {
+    unfold word(bytes)
+    cases k
+  }
+
+  low_bytes_agree(word(bytes), number, width)
+  high_bytes_are_zero(word(bytes), width)
+}
+
+proof fn high_bytes_are_zero(x: u64, width: Width) {
+  require every k in 0..8 { k < width or u8.wrap(x >> (8 * k)) == 0 }
+
+  claim x & max_code(width) == x by bits
+}
+
+proof fn loads_word(bytes: [u8], width: Width) {
+  require width <= bytes.size <= 1 << 48
+
+  claim load_code(bytes, width) == word(bytes[..width])
+
+  word_is(bytes[..width], bytes.load_le64_padded(), width)
+}
+
+proof fn code_reads_back(code: u64, width: Width) {
+  require code <= max_code(width)
+
+  claim word(saved_code(code, width)) == code
+
+  word_is(saved_code(code, width), code, width)
+  prove code & max_code(width) == code by bits
+}
+
+proof fn loads_stored_code(stored: [u8], count: Int, width: Width, i: Int) {
+  require 0 <= i < count, count * width <= stored.size <= 1 << 48
+
+  claim load_code(stored[i * width..], width) == stored_codes(stored, count, width)[i]
+  decreases count
+
+  if i < count - 1 {
+    loads_stored_code(stored, count - 1, width, i)
+  } else {
+    loads_word(stored[i * width..], width)
+    prove stored[i * width..][..width] == stored[(count - 1) * width..count * width]
+  }
+}
+
+proof fn varint_reads_back(bytes: [u8], at: Int, number: u64) {
+  require appears_at(bytes, leb128.encoding(Int(number)), at)
+
+  claim leb128.end(bytes[at..], 0) == leb128.encoding(Int(number)).size
+  claim leb128.first(bytes[at..]) == number
+
+  leb128.reads_back(bytes[at..], number)
+}
+
+// Wherever a stretch's bytes are, `read` finds that stretch, and stops at their end.
+pub proof fn reads_back(bytes: [u8], offset: Size, saved: Sketch) {
+  require bytes.size <= 1 << 48, appears_at(bytes, saved.bytes(), offset)
+
+  claim read(bytes, offset, saved.width) is some((found, end))
+    and found.sketch() == saved
+    and end == offset + saved.bytes().size
+
+  width = saved.width
+  header = saved_header(saved.kind(), saved.count)
+  at = offset + header.size
+  unfold saved.bytes()
+  halves_appear(bytes, header, saved.payload(), offset)
+  varint_reads_back(bytes, offset, u64((saved.count - 1) * 4 + Int(saved.kind())))
+  if saved.run is some(run) {
+    if run.step != 0 {
+      zigzag = to_zigzag(run.step, width)
+      halves_appear(bytes, saved_code(run.first, width), leb128.encoding(Int(zigzag)), at)
+      varint_reads_back(bytes, at + width, zigzag)
+    }
+
+    prove bytes[at..at + width][..width] == saved_code(run.first, width)
+    loads_word(bytes[at..at + width], width)
+    code_reads_back(run.first, width)
+  } else {
+    prove bytes[at..at + saved.count * width] == saved.stored
+  }
+}
+
+pub proof fn halves_appear(bytes: [u8], front: [u8], back: [u8], at: Int) {
+  require appears_at(bytes, front + back, at)
+
+  claim appears_at(bytes, front, at)
+  claim appears_at(bytes, back, at + front.size)
+
+  prove every k in 0..back.size { (front + back)[front.size + k] == back[k] }
+}
