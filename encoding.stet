@@ -2,9 +2,11 @@
 //
 // Saved, it's one byte for the width, then the number of codes as a varint, and then the stretches.
 
+part proofs/encoding
+
 import leb128
 import ./plan
-import ./stretch { Run, Stretch, Width }
+import ./stretch { Run, Sketch, Stretch, Width }
 
 // A search reads up to this many headers, and in return the marks take only a byte per stretch.
 const stretches_per_mark = 16
@@ -13,12 +15,41 @@ const stretches_per_mark = 16
 pub data Mark { start: Size, offset: Size }
 
 // The body is the stretches, one after another, and `size` is the number of codes in them.
+// `sketches` lists those stretches for proofs, and isn't stored.
 pub type Encoding {
   pub readonly width: Width,
   pub readonly size: Size = 0,
   body: List<u8> = [],
   stretch_count: Size = 0,
   marks: List<Mark> = [],
+  sketches: ProofOnly<List<Sketch>> = proof_only([]),
+}
+  claim all_have_width(@sketches, @width)
+  claim @body == bytes_of(@sketches)
+  claim @size == codes_of(@sketches).size
+  claim @stretch_count <= @size
+  claim are_starts(@marks, @sketches)
+  claim if @size == 0 { @marks.size == 0 } else { @marks.size > 0 and @marks[0].start == 0 }
+
+// The plain list that an encoding stands for.
+pub spec fn Encoding.codes(self) -> List<u64> {
+  claim result.size == @size
+
+  codes_of(@sketches)
+}
+
+spec fn codes_of(sketches: [Sketch]) -> List<u64> {
+  last = sketches.last() else return []
+  codes_of(sketches[..sketches.size - 1]) + last.codes()
+}
+
+spec fn bytes_of(sketches: [Sketch]) -> List<u8> {
+  last = sketches.last() else return []
+  bytes_of(sketches[..sketches.size - 1]) + last.bytes()
+}
+
+spec fn all_have_width(sketches: [Sketch], width: Width) -> Bool {
+  every sketch in sketches { sketch.width == width }
 }
 
 // Returns the smallest encoding of the codes, each of which has to fit in the width.
@@ -123,20 +154,33 @@ pub fn Encoding.append(edit self, other: Encoding) {
 
 // Makes `next` a part of the last stretch, or returns false if it can't be.
 fn Encoding.extend_last(edit self, next: Stretch) -> Bool {
+  require next.width == @width, @size + next.count <= stretch.max_count
+
+  claim @codes() == if result { (old self).codes() + next.codes() } else { (old self).codes() }
+  claim @width == old @width
+
   if @size == 0 { return false }
   last = @locate(@size - 1)
   offset = last.offset
   var rewritten = List<u8>()
 
   if last.stretch.merged_run(next) is some(run) {
+    spec merged = run.sketch()
+    proof last_is_replaced(@marks, @sketches, last.stretch.sketch(), merged)
     run.write(edit rewritten)
     @body.replace_range(offset, @body.size, rewritten)
+    @sketches = proof_only(@sketches[..@sketches.size - 1] + [merged])
   } else if last.stretch.content is :literal(held) and next.content is :literal(more) {
+    spec merged = last.stretch.sketch().merged_literal(next.sketch())
+    proof stretch.literals_merge(last.stretch.sketch(), next.sketch())
+    proof last_is_replaced(@marks, @sketches, last.stretch.sketch(), merged)
+
     // The literal's codes stay where they are, so that many small appends don't each copy them.
     codes_offset = last.end_offset - held.size
     stretch.put_header(edit rewritten, :literal, last.stretch.count + next.count)
     @body.replace_range(offset, codes_offset, rewritten)
     @body.extend(more)
+    @sketches = proof_only(@sketches[..@sketches.size - 1] + [merged])
   } else {
     return false
   }
@@ -155,13 +199,42 @@ pub fn Located.next_mark(self) -> Mark { Mark { start: @end(), offset: @end_offs
 
 pub fn Located.code_at(self, position: Int) -> u64 { @stretch.code_at(position - @start) }
 
+pub spec fn Encoding.has_start(self, start: Int, offset: Int) -> Bool {
+  sketch_at(@sketches, start, offset) is not none
+}
+
+// Whether this is one of the encoding's stretches, in its true place.
+pub spec fn Encoding.holds(self, located: Located) -> Bool {
+  sketch = located.stretch.sketch()
+  end = located.start + sketch.count
+  sketch.width == @width
+    and end <= @size
+    and sketch.codes() == @codes()[located.start..end]
+    and located.end_offset == located.offset + sketch.bytes().size
+    and if end < @size {
+      @has_start(end, located.end_offset)
+    } else {
+      @sketches.last() == some(sketch) and located.end_offset == @body.size
+    }
+}
+
 // Returns the stretch that has the code at this position.
 pub fn Encoding.locate(self, position: Int) -> Located {
   require 0 <= position < @size
 
+  claim @holds(result) and result.start <= position < result.end()
+  claim never panics
+  claim terminates
+
   mark = @marks[@marks.partition_point(mark => mark.start <= position) - 1]
   var located = @stretch_at(mark)
-  while located.end() <= position { located = @stretch_at(located.next_mark()) }
+  while located.end() <= position {
+    invariant @holds(located) and located.start <= position
+    decreases position - located.start
+
+    located = @stretch_at(located.next_mark())
+  }
+
   located
 }
 
@@ -172,6 +245,9 @@ pub fn Encoding.each_stretch<E>(self, start: Size, end: Size, visit: fn(Located)
   if start >= end { return }
   var located = @locate(start)
   loop {
+    invariant @holds(located) and located.start < end and start < located.end()
+    decreases end - located.start
+
     visit(located)
     if located.end() >= end { return }
     located = @stretch_at(located.next_mark())
@@ -179,6 +255,16 @@ pub fn Encoding.each_stretch<E>(self, start: Size, end: Size, visit: fn(Located)
 }
 
 pub fn Encoding.stretch_at(self, mark: Mark) -> Located {
+  proved require @has_start(mark.start, mark.offset)
+
+  claim @holds(result) and result.start == mark.start
+  claim never panics
+
+  proof if sketch_at(@sketches, mark.start, mark.offset) is some(sketch) {
+    is_in_place(@sketches, @width, mark.start, mark.offset, sketch)
+    stretch.reads_back(@body, mark.offset, sketch)
+  }
+
   (found, end_offset) =
     stretch.read(@body, mark.offset, @width) else panic("an encoding holds only valid stretches")
 
@@ -186,6 +272,14 @@ pub fn Encoding.stretch_at(self, mark: Mark) -> Located {
 }
 
 fn Encoding.push(edit self, next: Stretch) {
+  require next.width == @width
+
+  claim @sketches == old @sketches + [next.sketch()]
+  claim @codes() == (old self).codes() + next.codes()
+  claim @size == old @size + next.count and @width == old @width
+
+  proof one_more(@sketches, next.sketch())
+  proof adding_keeps_marks(@marks, @sketches, next.sketch())
   if @stretch_count % stretches_per_mark == 0 {
     @marks.push(Mark { start: @size, offset: @body.size })
   }
@@ -193,4 +287,5 @@ fn Encoding.push(edit self, next: Stretch) {
   @stretch_count += 1
   next.write(edit @body)
   @size += next.count
+  @sketches = proof_only(@sketches + [next.sketch()])
 }

@@ -216,6 +216,8 @@ pub type Reader<T: Packable> {
   pub readonly position: Size,
   current: Located?,
 }
+  claim @position <= @encoding.size
+  claim if @current is some(last) { @encoding.holds(last) and last.start <= @position }
 
 pub Reader<T> is Iterator {
   // If it fails, it has still moved past that value.

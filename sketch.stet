@@ -97,3 +97,10 @@ pub spec fn saved_code(code: u64, width: Width) -> List<u8> {
 
   range_list(0, width).map(k => u8.wrap(code >> (8 * k.clamp(0, 7))))
 }
+
+// One literal that has the codes of these two.
+pub spec fn Sketch.merged_literal(self, next: Sketch) -> Sketch {
+  require @run is none, next.run is none, next.width == @width, @count + next.count <= max_count
+
+  Sketch { width: @width, count: @count + next.count, run: none, stored: @stored + next.stored }
+}

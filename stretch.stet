@@ -75,6 +75,8 @@ pub fn Stretch.slice(self, start: Int, end: Int) -> Stretch {
     slices_agree(self, result, start, i)
   }
 
+  claim result.codes() == @codes()[start..end]
+
   content: Content = match @content {
     :run(run) =>
       :run(Run { first: @code_at(start), step: if end - start == 1 { 0 } else { run.step } })
@@ -89,9 +91,18 @@ pub fn Stretch.merged_run(self, next: Stretch) -> Stretch? {
   require next.width == @width, @count + next.count <= max_count
 
   claim if result is some(run) {
-    run.count == @count + next.count
+    run.width == @width
+      and run.count == @count + next.count
       and (every i in 0..@count { run.code_at(i) == @code_at(i) })
       and every i in 0..next.count { run.code_at(@count + i) == next.code_at(i) }
+  }
+
+  claim if result is some(run) { run.codes() == @codes() + next.codes() } by {
+    if result is some(run) {
+      prove every i in 0..run.count { run.codes()[i] == (@codes() + next.codes())[i] } by {
+        prove run.code_at(i) == if i < @count { @code_at(i) } else { next.code_at(i - @count) }
+      }
+    }
   }
 
   step = step_between(@code_at(@count - 1), next.code_at(0), @width)

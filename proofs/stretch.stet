@@ -209,3 +209,48 @@ pub proof fn halves_appear(bytes: [u8], front: [u8], back: [u8], at: Int) {
 
   prove every k in 0..back.size { (front + back)[front.size + k] == back[k] }
 }
+
+proof fn stored_codes_join(a: [u8], a_count: Int, b: [u8], b_count: Int, width: Width) {
+  require 0 <= a_count, a.size == a_count * width, 0 <= b_count, b_count * width <= b.size
+
+  claim stored_codes(a + b, a_count + b_count, width)
+    == stored_codes(a, a_count, width) + stored_codes(b, b_count, width)
+  decreases b_count
+
+  if b_count == 0 {
+    later_bytes_are_ignored(a, b, a_count, width)
+  } else {
+    stored_codes_join(a, a_count, b, b_count - 1, width)
+    prove (a + b)[(a_count + b_count - 1) * width..(a_count + b_count) * width]
+      == b[(b_count - 1) * width..b_count * width]
+  }
+}
+
+proof fn later_bytes_are_ignored(stored: [u8], later: [u8], count: Int, width: Width) {
+  require 0 <= count, count * width <= stored.size
+
+  claim stored_codes(stored + later, count, width) == stored_codes(stored, count, width)
+  decreases count
+
+  if count > 0 {
+    later_bytes_are_ignored(stored, later, count - 1, width)
+    prove (stored + later)[(count - 1) * width..count * width]
+      == stored[(count - 1) * width..count * width]
+  }
+}
+
+pub proof fn literals_merge(a: Sketch, b: Sketch) {
+  require a.run is none, b.run is none, a.width == b.width, a.count + b.count <= max_count
+
+  claim a.merged_literal(b).codes() == a.codes() + b.codes()
+  claim a.bytes() == saved_header(:literal, a.count) + a.stored
+  claim a.merged_literal(b).bytes()
+    == saved_header(:literal, a.count + b.count) + a.stored + b.stored
+
+  unfold a.codes()
+  unfold b.codes()
+  unfold a.merged_literal(b).codes()
+  unfold a.bytes()
+  unfold a.merged_literal(b).bytes()
+  stored_codes_join(a.stored, a.count, b.stored, b.count, a.width)
+}
