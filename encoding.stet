@@ -125,7 +125,7 @@ pub fn Encoding.byte_size(self) -> Int { 1 + stretch.varint_size(u64(@size)) + @
 
 pub fn Encoding.occurrences(self, code: u64) -> Int {
   var found = 0
-  @each_stretch(0, @size, located => { found += located.stretch.occurrences(code) })
+  for located in @stretches(0, @size) { found += located.stretch.occurrences(code) }
   found
 }
 
@@ -134,11 +134,11 @@ pub fn Encoding.slice(self, start: Size, end: Size) -> Encoding {
   require start <= end <= @size
 
   var sliced = Encoding { width: @width }
-  @each_stretch(start, end, located => {
+  for located in @stretches(start, end) {
     low = max(start, located.start)
     high = min(end, located.end())
     sliced.push(located.stretch.slice(low - located.start, high - located.start))
-  })
+  }
 
   sliced
 }
@@ -147,9 +147,9 @@ pub fn Encoding.slice(self, start: Size, end: Size) -> Encoding {
 pub fn Encoding.append(edit self, other: Encoding) {
   require other.width == @width, @size + other.size <= stretch.max_count
 
-  other.each_stretch(0, other.size, located => {
+  for located in other.stretches(0, other.size) {
     if not (located.start == 0 and @extend_last(located.stretch)) { @push(located.stretch) }
-  })
+  }
 }
 
 // Makes `next` a part of the last stretch, or returns false if it can't be.
@@ -238,19 +238,36 @@ pub fn Encoding.locate(self, position: Int) -> Located {
   located
 }
 
-// Calls visit with each stretch that has any of the codes in start..end.
-pub fn Encoding.each_stretch<E>(self, start: Size, end: Size, visit: fn(Located) fails E) fails E {
-  require end <= @size
+// Goes through each stretch that has any of the codes in start..end.
+pub fn Encoding.stretches(self, start: Size, end: Size) -> Stretches {
+  require start <= end <= @size
 
-  if start >= end { return }
-  var located = @locate(start)
-  loop {
-    invariant @holds(located) and located.start < end and start < located.end()
-    decreases end - located.start
+  claim identical(result.encoding, self) and result.end == end
+  claim if result.upcoming is some(first) {
+    first.start <= start < first.end() and start < end
+  } else {
+    start == end
+  }
 
-    visit(located)
-    if located.end() >= end { return }
-    located = @stretch_at(located.next_mark())
+  Stretches { encoding: self, end, upcoming: if start < end { @locate(start) } else { none } }
+}
+
+pub type Stretches {
+  pub readonly encoding: read Encoding,
+  pub readonly end: Size,
+  pub readonly upcoming: Located?,
+}
+  claim @end <= @encoding.size
+  claim if @upcoming is some(located) { @encoding.holds(located) and located.start < @end }
+
+// The position that the stretches so far have reached, or `end` if they've gone past it.
+pub spec fn Stretches.reached(self) -> Int { @upcoming?.start else @end }
+
+pub Stretches is Iterator {
+  fn next(edit self) -> Located? {
+    located = try @upcoming
+    @upcoming = if located.end() < @end { @encoding.stretch_at(located.next_mark()) } else { none }
+    located
   }
 }
 

@@ -127,6 +127,10 @@ pub type WrongWidth = encoding.WrongWidth
 pub type OverLimit = encoding.OverLimit
 
 pub type Packed<T: Packable> { encoding: Encoding }
+  claim @encoding.width == T.width
+
+// The plain list of codes that a packed sequence stands for. The claims below are about this list.
+pub spec fn Packed.codes(self) -> List<u64> { @encoding.codes() }
 
 // Returns the smallest encoding of the values, in time that's linear in their number.
 pub fn pack<T: Packable>(values: [T]) -> Packed<T> fails CodeTooWide {
@@ -149,17 +153,40 @@ pub fn from_bytes<T: Packable>(bytes: [u8], max_values: Size) -> Packed<T> fails
 }
 
 // The number of values.
-pub fn Packed.size(self) -> Size { @encoding.size }
+pub fn Packed.size(self) -> Size {
+  claim result == @codes().size
+
+  @encoding.size
+}
 
 // Returns every value. This is the only call that expands the runs.
 pub fn Packed.unpack(self) -> List<T> fails UnknownCode {
+  claim if succeeds {
+    result.size == @size()
+      and every i, code in @codes() { identical(some(result[i]), T.from_code(code)) }
+  }
+
+  claim if fails UnknownCode(e) {
+    @codes().get(e.position) == e.code and T.from_code(e.code) is none
+  }
+
+  claim never panics
+  claim terminates
+
   var values = List<T>()
   values.reserve(@size())
-  @encoding.each_stretch(0, @size(), located => {
+  for located in @encoding.stretches(0, @size()) {
+    invariant values.size == _rest.reached()
+    invariant every i, value in values { identical(some(value), T.from_code(@codes()[i])) }
+    decreases @size() - values.size
+
     for index in 0..located.stretch.count {
+      invariant values.size == located.start + index
+      invariant every i, value in values { identical(some(value), T.from_code(@codes()[i])) }
+
       values.push(value_of<T>(located.stretch.code_at(index), located.start + index))
     }
-  })
+  }
 
   values
 }
@@ -167,6 +194,18 @@ pub fn Packed.unpack(self) -> List<T> fails UnknownCode {
 // Returns the value at a position, or none if there isn't one. It takes logarithmic time.
 pub fn Packed.get(self, position: Int) -> T? fails UnknownCode {
   claim if succeeds { (result is not none) == (0 <= position < @size()) }
+  claim if @codes().get(position) is some(code) {
+    if T.from_code(code) is none {
+      fails UnknownCode(e) and e.position == position and e.code == code
+    } else {
+      succeeds and identical(result, T.from_code(code))
+    }
+  } else {
+    succeeds
+  }
+
+  claim never panics
+  claim terminates
 
   if not (0 <= position < @size()) { return none }
   value_of<T>(@encoding.locate(position).code_at(position), position)
@@ -201,6 +240,8 @@ pub fn Packed.append(edit self, other: Packed<T>) fails TooLong {
 
 // Returns a reader that's at the first value.
 pub fn Packed.reader(self) -> Reader<T> {
+  claim result.codes() == @codes() and result.position == 0
+
   Reader { encoding: @encoding, position: 0, current: none }
 }
 
@@ -219,9 +260,27 @@ pub type Reader<T: Packable> {
   claim @position <= @encoding.size
   claim if @current is some(last) { @encoding.holds(last) and last.start <= @position }
 
+// All of the sequence's codes, including those that the reader has passed.
+pub spec fn Reader.codes(self) -> List<u64> { @encoding.codes() }
+
 pub Reader<T> is Iterator {
   // If it fails, it has still moved past that value.
   fn next(edit self) -> T? fails UnknownCode {
+    claim @codes() == (old self).codes()
+    claim @position == min(old @position + 1, @codes().size)
+    claim if @codes().get(old @position) is some(code) {
+      if T.from_code(code) is none {
+        fails UnknownCode(e) and e.position == old @position and e.code == code
+      } else {
+        succeeds and identical(result, T.from_code(code))
+      }
+    } else {
+      succeeds and result is none
+    }
+
+    claim never panics
+    claim terminates
+
     position = @position
     if position >= @encoding.size { return none }
     located = match @current {
@@ -239,6 +298,11 @@ pub Reader<T> is Iterator {
 // Moves past `count` values without producing them, or to the end if there aren't that many.
 // Returns how many it passed.
 pub fn Reader.skip(edit self, count: Size) -> ignorable Size {
+  claim @codes() == (old self).codes()
+  claim @position == min(old @position + count, @codes().size)
+  claim result == @position - old @position
+  claim never panics
+
   skipped = min(count, @encoding.size - @position)
   @position += skipped
   skipped
