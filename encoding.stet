@@ -133,8 +133,16 @@ pub fn Encoding.occurrences(self, code: u64) -> Int {
 pub fn Encoding.slice(self, start: Size, end: Size) -> Encoding {
   require start <= end <= @size
 
+  claim result.codes() == @codes()[start..end] and result.width == @width
+  claim never panics
+  claim terminates
+
   var sliced = Encoding { width: @width }
   for located in @stretches(start, end) {
+    invariant _rest.upcoming is not some(next) or start < min(next.end(), end)
+    invariant sliced.codes() == @codes()[start..max(start, _rest.reached())]
+    decreases end - _rest.reached()
+
     low = max(start, located.start)
     high = min(end, located.end())
     sliced.push(located.stretch.slice(low - located.start, high - located.start))
@@ -147,7 +155,15 @@ pub fn Encoding.slice(self, start: Size, end: Size) -> Encoding {
 pub fn Encoding.append(edit self, other: Encoding) {
   require other.width == @width, @size + other.size <= stretch.max_count
 
+  claim @codes() == (old self).codes() + other.codes() and @width == old @width
+  claim never panics
+  claim terminates
+
   for located in other.stretches(0, other.size) {
+    invariant @width == other.width
+    invariant @codes() == (old self).codes() + other.codes()[.._rest.reached()]
+    decreases other.size - _rest.reached()
+
     if not (located.start == 0 and @extend_last(located.stretch)) { @push(located.stretch) }
   }
 }
@@ -158,6 +174,7 @@ fn Encoding.extend_last(edit self, next: Stretch) -> Bool {
 
   claim @codes() == if result { (old self).codes() + next.codes() } else { (old self).codes() }
   claim @width == old @width
+  claim never panics
 
   if @size == 0 { return false }
   last = @locate(@size - 1)
@@ -289,11 +306,12 @@ pub fn Encoding.stretch_at(self, mark: Mark) -> Located {
 }
 
 fn Encoding.push(edit self, next: Stretch) {
-  require next.width == @width
+  require next.width == @width, @size + next.count <= stretch.max_count
 
   claim @sketches == old @sketches + [next.sketch()]
   claim @codes() == (old self).codes() + next.codes()
   claim @size == old @size + next.count and @width == old @width
+  claim never panics
 
   proof one_more(@sketches, next.sketch())
   proof adding_keeps_marks(@marks, @sketches, next.sketch())

@@ -217,6 +217,9 @@ pub fn Packed.count(self, value: T) -> Int { @encoding.occurrences(value.to_code
 // Returns the values in start..end, still packed, or none if that range isn't within the sequence.
 pub fn Packed.slice(self, start: Int, end: Int) -> Packed<T>? {
   claim (result is not none) == (0 <= start <= end <= @size())
+  claim if result is some(sliced) { sliced.codes() == @codes()[start..end] }
+  claim never panics
+  claim terminates
 
   if not (0 <= start <= end <= @size()) { return none }
   Packed { encoding: @encoding.slice(start, end) }
@@ -224,6 +227,11 @@ pub fn Packed.slice(self, start: Int, end: Int) -> Packed<T>? {
 
 // Returns these values and then the other's, still packed. It's never larger than the two apart.
 pub fn Packed.join(take self, other: Packed<T>) -> Packed<T> fails TooLong {
+  claim fails == ((old self).size() + other.size() > max_size)
+  claim if succeeds { result.codes() == (old self).codes() + other.codes() }
+  claim never panics
+  claim terminates
+
   var joined = take self
   joined.append(other)
   joined
@@ -233,6 +241,9 @@ pub fn Packed.join(take self, other: Packed<T>) -> Packed<T> fails TooLong {
 pub fn Packed.append(edit self, other: Packed<T>) fails TooLong {
   claim fails == (old @size() + other.size() > max_size)
   claim if fails { identical(self, old self) }
+  claim if succeeds { @codes() == (old self).codes() + other.codes() }
+  claim never panics
+  claim terminates
 
   if @size() + other.size() > max_size { fail TooLong {} }
   @encoding.append(other.encoding)
