@@ -38,6 +38,9 @@ pub spec fn Encoding.codes(self) -> List<u64> {
   codes_of(@sketches)
 }
 
+// The bytes that it's saved as.
+pub spec fn Encoding.saved(self) -> List<u8> { [u8(@width)] + leb128.encoding(@size) + @body }
+
 spec fn codes_of(sketches: [Sketch]) -> List<u64> {
   last = sketches.last() else return []
   codes_of(sketches[..sketches.size - 1]) + last.codes()
@@ -54,16 +57,48 @@ spec fn all_have_width(sketches: [Sketch], width: Width) -> Bool {
 
 // Returns the smallest encoding of the codes, each of which has to fit in the width.
 pub fn encode(codes: [u64], width: Width) -> Encoding {
+  proved require every code in codes { code <= stretch.max_code(width) }
+
+  claim result.codes() == codes and result.width == width
+  claim every other: Encoding {
+    if other.width == width and other.codes() == codes { result.saved().size <= other.saved().size }
+  } by {
+    is_a_division(other.sketches, codes, width)
+    plan.none_is_below_least(codes, width, pieces_of(other.sketches), codes.size)
+    prove result.body.size == plan.least(codes, width, codes.size)
+    prove result.body.size <= other.body.size and result.size == other.size
+  }
+
+  pieces = plan.cheapest_division(codes, width)
+  proof plan.prefix_is_divided(codes, width, pieces, codes.size, pieces.size)
+
   var encoding = Encoding { width }, literal = List<u8>()
-  for piece in plan.cheapest_division(codes, width) {
+  for done, piece in pieces {
+    invariant encoding.width == width and encoding.size == plan.covered_by(pieces[..done])
+    invariant encoding.size <= codes.size and encoding.codes() == codes[..encoding.size]
+    invariant plan.divided_size(codes, width, pieces[..done], encoding.size) is some(size)
+      and size == encoding.body.size
+
     count = piece.count
+    proof plan.next_piece_fits(codes, width, pieces, done)
     covered = codes[encoding.size..encoding.size + count]
     if piece.is_run {
       run = Run { first: covered[0], step: stretch.step_between(covered[0], covered[1], width) }
+      proof run_has_its_codes(codes, encoding.size, Sketch { width, count, run, stored: [] })
       encoding.push(Stretch { width, count, content: :run(run) })
     } else {
       literal.clear()
-      for code in covered { stretch.put_code(edit literal, code, width) }
+      for at, code in covered {
+        invariant literal.size == at * width
+          and stretch.stored_codes(literal, at, width) == covered[..at]
+
+        proof stretch.one_more_is_stored(literal, at, code, width)
+        stretch.put_code(edit literal, code, width)
+      }
+
+      spec sketch = Sketch { width, count, run: none, stored: literal }
+      proof stretch.sketch_takes(sketch)
+      prove sketch.codes() == covered by { unfold sketch.codes() }
       encoding.push(Stretch { width, count, content: :literal(literal) })
     }
   }
@@ -115,13 +150,20 @@ pub fn from_bytes(bytes: [u8], width: Width, max_values: Size) -> Encoding fails
 }
 
 pub fn Encoding.to_bytes(self) -> List<u8> {
+  claim result == @saved()
+
   var bytes: List<u8> = [u8(@width)]
   leb128.put(edit bytes, u64(@size))
   bytes.extend(@body)
   bytes
 }
 
-pub fn Encoding.byte_size(self) -> Int { 1 + stretch.varint_size(u64(@size)) + @body.size }
+pub fn Encoding.byte_size(self) -> Int {
+  claim result == @saved().size
+
+  proof stretch.varint_takes(u64(@size))
+  1 + stretch.varint_size(u64(@size)) + @body.size
+}
 
 pub fn Encoding.occurrences(self, code: u64) -> Int {
   var found = 0

@@ -46,7 +46,7 @@ pub spec fn step_to(codes: [u64], width: Width, i: Int) -> u64 {
 // count in. It returns a lone code as a literal, which is the same size as a repeat of one.
 pub fn cheapest_division(codes: [u64], width: Width) -> List<Piece> {
   // It's a division of the codes, and no other is smaller.
-  claim divided_size(codes, width, result, codes.size) is not none
+  claim divided_size(codes, width, result, codes.size) == some(least(codes, width, codes.size))
   claim every other: List<Piece> {
     if divided_size(codes, width, other, codes.size) is some(other_size) {
       divided_size(codes, width, result, codes.size) is some(size) and size <= other_size

@@ -132,8 +132,21 @@ pub type Packed<T: Packable> { encoding: Encoding }
 // The plain list of codes that a packed sequence stands for. The claims below are about this list.
 pub spec fn Packed.codes(self) -> List<u64> { @encoding.codes() }
 
+// The bytes that it's saved as.
+pub spec fn Packed.saved(self) -> List<u8> { @encoding.saved() }
+
 // Returns the smallest encoding of the values, in time that's linear in their number.
 pub fn pack<T: Packable>(values: [T]) -> Packed<T> fails CodeTooWide {
+  claim fails == any value in values { value.to_code() > stretch.max_code(T.width) }
+  claim if succeeds { result.codes() == values.map(value => value.to_code()) }
+
+  // However else these values are divided into stretches, they're saved in no fewer bytes.
+  claim if succeeds {
+    every other: Packed<T> {
+      if other.codes() == result.codes() { result.saved().size <= other.saved().size }
+    }
+  }
+
   codes = values.map(value => value.to_code())
   if codes.find_where(code => code > stretch.max_code(T.width)) is some(position) {
     fail CodeTooWide { position, code: codes[position], width: T.width }
@@ -256,10 +269,20 @@ pub fn Packed.reader(self) -> Reader<T> {
   Reader { encoding: @encoding, position: 0, current: none }
 }
 
-pub fn Packed.to_bytes(self) -> List<u8> { @encoding.to_bytes() }
+pub fn Packed.to_bytes(self) -> List<u8> {
+  claim result == @saved()
+  claim never panics
+
+  @encoding.to_bytes()
+}
 
 // The size of what `to_bytes` returns.
-pub fn Packed.byte_size(self) -> Int { @encoding.byte_size() }
+pub fn Packed.byte_size(self) -> Int {
+  claim result == @saved().size
+  claim never panics
+
+  @encoding.byte_size()
+}
 
 // An iterator that produces one value at a time, and can skip ahead.
 // `current` is the stretch that the last value came from.

@@ -3,7 +3,7 @@
 part of plan
 
 // The size of the cheapest division of codes[..end].
-spec fn least(codes: [u64], width: Width, end: Int) -> Int {
+pub spec fn least(codes: [u64], width: Width, end: Int) -> Int {
   decreases (max(end, 0), max(end, 0) + 1)
 
   if end <= 0 { 0 } else { least_up_to(codes, width, end - 1, end) }
@@ -40,7 +40,7 @@ proof fn least_is_below(
   if start < latest { least_is_below(codes, width, is_run, start, latest - 1, end) }
 }
 
-proof fn none_is_below_least(codes: [u64], width: Width, pieces: [Piece], end: Int) {
+pub proof fn none_is_below_least(codes: [u64], width: Width, pieces: [Piece], end: Int) {
   claim if divided_size(codes, width, pieces, end) is some(size) {
     least(codes, width, end) <= size
   }
@@ -187,4 +187,34 @@ proof fn traced_is_least(codes: [u64], width: Width, last_pieces: [Int], end: In
     last = last_pieces[end - 1]
     traced_is_least(codes, width, last_pieces, end - max(last, -last))
   }
+}
+
+pub spec fn covered_by(pieces: [Piece]) -> Int { pieces.sum(piece => piece.count) }
+
+pub proof fn prefix_is_divided(codes: [u64], width: Width, pieces: [Piece], end: Int, done: Int) {
+  require divided_size(codes, width, pieces, end) is not none, 0 <= done <= pieces.size
+
+  claim end == covered_by(pieces)
+  claim divided_size(codes, width, pieces[..done], covered_by(pieces[..done])) is not none
+  decreases pieces.size
+
+  if pieces.last() is some(last) {
+    before = pieces[..pieces.size - 1]
+    prefix_is_divided(codes, width, before, end - last.count, min(done, before.size))
+  }
+}
+
+pub proof fn next_piece_fits(codes: [u64], width: Width, pieces: [Piece], done: Int) {
+  require divided_size(codes, width, pieces, codes.size) is not none, 0 <= done < pieces.size
+
+  spec piece = pieces[done]
+  spec start = covered_by(pieces[..done])
+  spec end = start + piece.count
+  claim end == covered_by(pieces[..done + 1]) and fits(codes, width, piece.is_run, start, end)
+  claim divided_size(codes, width, pieces[..done], start) is some(size)
+    and divided_size(codes, width, pieces[..done + 1], end) is some(larger)
+    and larger == size + piece_size(codes, width, piece.is_run, start, end)
+
+  prefix_is_divided(codes, width, pieces, codes.size, done + 1)
+  prove pieces[..done + 1][..done] == pieces[..done]
 }

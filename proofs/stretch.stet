@@ -1,7 +1,7 @@
 // The arithmetic behind stretch.stet's claims.
 part of stretch
 
-proof fn varint_takes(number: u64) {
+pub proof fn varint_takes(number: u64) {
   claim leb128.encoding(Int(number)).size == varint_size(number) by { unfold leb128.encoding 10 }
 }
 
@@ -253,4 +253,53 @@ pub proof fn literals_merge(a: Sketch, b: Sketch) {
   unfold a.bytes()
   unfold a.merged_literal(b).bytes()
   stored_codes_join(a.stored, a.count, b.stored, b.count, a.width)
+}
+
+pub proof fn one_more_is_stored(stored: [u8], count: Int, code: u64, width: Width) {
+  require 0 <= count, stored.size == count * width, code <= max_code(width)
+
+  claim stored_codes(stored + saved_code(code, width), count + 1, width)
+    == stored_codes(stored, count, width) + [code]
+
+  later_bytes_are_ignored(stored, saved_code(code, width), count, width)
+  code_reads_back(code, width)
+  prove (stored + saved_code(code, width))[count * width..(count + 1) * width]
+    == saved_code(code, width)
+}
+
+pub proof fn sketch_takes(sketch: Sketch) {
+  claim sketch.bytes().size
+    == header_bytes(sketch.count) + match sketch.run {
+      some(run) => run_payload_size(run.step, sketch.width)
+      none => sketch.count * sketch.width
+    }
+
+  unfold sketch.bytes()
+  header_takes(sketch.count, (sketch.count - 1) * 4 + Int(sketch.kind()))
+  if sketch.run is some(run) { varint_takes(to_zigzag(run.step, sketch.width)) }
+}
+
+pub proof fn run_starts(run: Run, count: Count, width: Width) {
+  require run.first <= max_code(width)
+
+  claim run_codes(run, count, width)[0] == run.first
+
+  first_steps(run.first, run.step, 0, width)
+}
+
+// A run's next code is the only one that's a step away from the code before.
+pub proof fn run_goes_on(run: Run, count: Count, width: Width, i: Int, next: u64) {
+  require 0 < i < count, run.step <= max_code(width), next <= max_code(width)
+
+  spec codes = run_codes(run, count, width)
+  claim (next == codes[i]) == (step_between(codes[i - 1], next, width) == run.step)
+
+  advances_add(run.first, run.step, i - 1, 1, width)
+  one_step(codes[i - 1], run.step, next, width)
+}
+
+proof fn one_step(code: u64, step: u64, next: u64, width: Width) {
+  require step <= max_code(width), next <= max_code(width)
+
+  claim (next == advance(code, step, 1, width)) == (step_between(code, next, width) == step) by bits
 }
