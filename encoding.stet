@@ -41,6 +41,10 @@ pub spec fn Encoding.codes(self) -> List<u64> {
 // The bytes that it's saved as.
 pub spec fn Encoding.saved(self) -> List<u8> { [u8(@width)] + leb128.encoding(@size) + @body }
 
+pub spec fn Encoding.is_saved_as(self, bytes: [u8], width: Width) -> Bool {
+  @width == width and @saved() == bytes
+}
+
 spec fn codes_of(sketches: [Sketch]) -> List<u64> {
   last = sketches.last() else return []
   codes_of(sketches[..sketches.size - 1]) + last.codes()
@@ -126,8 +130,24 @@ Refusal is Shown {
 // Input that's larger than it need be is accepted, since slices and joins can be.
 pub fn from_bytes(bytes: [u8], width: Width, max_values: Size) -> Encoding fails Refusal {
   claim if succeeds { result.size <= max_values and result.width == width }
+  claim every original: Encoding {
+    if original.is_saved_as(bytes, width) {
+      if original.size <= max_values {
+        succeeds and result.codes() == original.codes() and result.saved() == bytes
+      } else {
+        fails :over_limit(_)
+      }
+    }
+  }
+
   claim never panics
   claim terminates
+
+  prove every original: Encoding {
+    if original.is_saved_as(bytes, width) { has_preamble(bytes, original) }
+  } by {
+    preamble_reads_back(bytes, original)
+  }
 
   found = bytes.first() else fail :damaged(0)
   if found != width { fail :wrong_width(WrongWidth { found, expected: width }) }
@@ -138,11 +158,31 @@ pub fn from_bytes(bytes: [u8], width: Width, max_values: Size) -> Encoding fails
   if size > max_values { fail :over_limit(OverLimit { size, max_values }) }
 
   var encoding = Encoding { width }, offset: Size = body_offset
+  prove every original: Encoding {
+    if original.is_saved_as(bytes, width) { is_loaded_up_to(bytes, offset, [], original) }
+  } by {
+    loading_goes_on(bytes, offset, [], original)
+  }
+
   while encoding.size < size {
+    invariant encoding.width == width and encoding.size <= size
+    invariant every original: Encoding {
+      if original.is_saved_as(bytes, width) {
+        is_loaded_up_to(bytes, offset, encoding.sketches, original)
+      }
+    }
+
     (next, end_offset) = stretch.read(bytes, offset, width) else fail :damaged(offset)
     if next.count > size - encoding.size { fail :damaged(offset) }
     encoding.push(next)
     offset = end_offset
+    prove every original: Encoding {
+      if original.is_saved_as(bytes, width) {
+        is_loaded_up_to(bytes, offset, encoding.sketches, original)
+      }
+    } by {
+      loading_goes_on(bytes, offset, encoding.sketches, original)
+    }
   }
 
   if offset < bytes.size { fail :damaged(offset) }

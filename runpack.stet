@@ -159,6 +159,18 @@ pub fn pack<T: Packable>(values: [T]) -> Packed<T> fails CodeTooWide {
 // refuses input that has more than `max_values`. Codes aren't mapped to values until they're read.
 pub fn from_bytes<T: Packable>(bytes: [u8], max_values: Size) -> Packed<T> fails Refusal {
   claim if succeeds { result.size() <= max_values }
+
+  // What was saved loads as it was, unless it's over the limit.
+  claim every original: Packed<T> {
+    if original.saved() == bytes {
+      if original.size() <= max_values {
+        succeeds and result.codes() == original.codes() and result.saved() == bytes
+      } else {
+        fails :over_limit(_)
+      }
+    }
+  }
+
   claim never panics
   claim terminates
 

@@ -153,3 +153,72 @@ proof fn is_a_piece(codes: [u64], start: Int, sketch: Sketch) {
     }
   }
 }
+
+// Whether the bytes begin with this encoding's width and size, and its body comes next.
+spec fn has_preamble(bytes: [u8], original: Encoding) -> Bool {
+  bytes.size > 1
+    and bytes[0] == original.width
+    and leb128.first(bytes[1..]) == original.size
+    and leb128.end(bytes[1..], 0) > 0
+    and 1 + leb128.end(bytes[1..], 0) == bytes.size - original.body.size
+}
+
+proof fn preamble_reads_back(bytes: [u8], original: Encoding) {
+  require original.saved() == bytes
+
+  claim has_preamble(bytes, original)
+
+  stretch.varint_reads_back(bytes, 1, u64(original.size))
+}
+
+// Whether `loaded` is the first of the original's stretches, and `offset` is where they end.
+spec fn is_first_part(bytes: [u8], offset: Int, loaded: [Sketch], original: Encoding) -> Bool {
+  loaded.is_prefix_of(original.sketches)
+    and offset == bytes.size - original.body.size + bytes_of(loaded).size
+}
+
+// The same, and also what loading will find at that offset.
+spec fn is_loaded_up_to(bytes: [u8], offset: Size, loaded: [Sketch], original: Encoding) -> Bool {
+  is_first_part(bytes, offset, loaded, original)
+    and if codes_of(loaded).size < original.size {
+      original.sketches.get(loaded.size) is some(next)
+        and codes_of(loaded).size + next.count <= original.size
+        and stretch.read(bytes, offset, original.width) is some((found, end_offset))
+        and found.sketch() == next
+        and end_offset == offset + next.bytes().size
+    } else {
+      loaded == original.sketches and offset == bytes.size
+    }
+}
+
+proof fn loading_goes_on(bytes: [u8], offset: Size, loaded: [Sketch], original: Encoding) {
+  require original.saved() == bytes,
+    bytes.size <= 1 << 48,
+    is_first_part(bytes, offset, loaded, original)
+
+  claim is_loaded_up_to(bytes, offset, loaded, original)
+
+  start = codes_of(loaded).size
+  follows_prefix(loaded, original.sketches)
+  if start < original.size {
+    next = original.sketches[loaded.size]
+    is_in_place(original.sketches, original.width, start, bytes_of(loaded).size, next)
+    stretch.reads_back(bytes, offset, next)
+  }
+}
+
+proof fn follows_prefix(prefix: [Sketch], sketches: [Sketch]) {
+  require prefix.is_prefix_of(sketches)
+
+  claim if prefix.size < sketches.size {
+    codes_of(prefix).size < codes_of(sketches).size
+      and sketch_at(sketches, codes_of(prefix).size, bytes_of(prefix).size)
+        == some(sketches[prefix.size])
+  } else {
+    prefix == sketches
+  }
+
+  decreases sketches.size
+
+  if prefix.size < sketches.size { follows_prefix(prefix, sketches[..sketches.size - 1]) }
+}

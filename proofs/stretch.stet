@@ -163,7 +163,7 @@ proof fn loads_stored_code(stored: [u8], count: Int, width: Width, i: Int) {
   }
 }
 
-proof fn varint_reads_back(bytes: [u8], at: Int, number: u64) {
+pub proof fn varint_reads_back(bytes: [u8], at: Int, number: u64) {
   require appears_at(bytes, leb128.encoding(Int(number)), at)
 
   claim leb128.end(bytes[at..], 0) == leb128.encoding(Int(number)).size
