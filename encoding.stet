@@ -206,8 +206,19 @@ pub fn Encoding.byte_size(self) -> Int {
 }
 
 pub fn Encoding.occurrences(self, code: u64) -> Int {
+  claim result == @codes().count_of(code)
+  claim never panics
+  claim terminates
+
   var found = 0
-  for located in @stretches(0, @size) { found += located.stretch.occurrences(code) }
+  for located in @stretches(0, @size) {
+    invariant found == @codes()[.._rest.reached()].count_of(code)
+    decreases @size - _rest.reached()
+
+    prove @codes()[..located.end()] == @codes()[..located.start] + located.stretch.codes()
+    found += located.stretch.occurrences(code)
+  }
+
   found
 }
 

@@ -237,7 +237,13 @@ pub fn Packed.get(self, position: Int) -> T? fails UnknownCode {
 }
 
 // Returns how many times a value occurs, in time that depends only on the encoding's size.
-pub fn Packed.count(self, value: T) -> Int { @encoding.occurrences(value.to_code()) }
+pub fn Packed.count(self, value: T) -> Int {
+  claim result == @codes().count_of(value.to_code())
+  claim never panics
+  claim terminates
+
+  @encoding.occurrences(value.to_code())
+}
 
 // Returns the values in start..end, still packed, or none if that range isn't within the sequence.
 pub fn Packed.slice(self, start: Int, end: Int) -> Packed<T>? {

@@ -10,7 +10,7 @@
 // Codes are little-endian. Steps wrap around at the width, so with one byte, 254, 255, 0, 1 is
 // steady. That's what lets a signed number climb through zero in one stretch.
 
-part sketch, proofs/stretch
+part sketch, proofs/counting, proofs/stretch
 
 import leb128
 
@@ -121,12 +121,27 @@ fn Stretch.can_step_by(self, step: u64) -> Bool {
 
 // Returns how many of the stretch's codes are `code`. A run takes constant time.
 pub fn Stretch.occurrences(self, code: u64) -> Int {
+  claim result == @codes().count_of(code)
+  claim never panics
+
+  prove every i in 0..@count { @codes()[i] <= max_code(@width) } by { codes_fit(self, i) }
+  prove if @content is :run(run) { @codes() == run_codes(run, @count, @width) } by {
+    unfold @sketch().codes()
+  }
+
   if code > max_code(@width) { return 0 }
   match @content {
     :run(run) => occurrences_in_run(run, @count, @width, code)
     :literal(bytes) => {
       var found = 0
       for index in 0..@count {
+        invariant found == @codes()[..index].count_of(code)
+
+        prove load_code(bytes[index * @width..], @width) == @codes()[index] by {
+          unfold @sketch().codes()
+          loads_stored_code(bytes, @count, @width, index)
+        }
+
         found += Int(load_code(bytes[index * @width..], @width) == code)
       }
 
@@ -138,14 +153,23 @@ pub fn Stretch.occurrences(self, code: u64) -> Int {
 // Steps wrap around, so they can meet a code many times. This counts the indexes that solve
 // index * step = code - first, modulo 2^bits.
 fn occurrences_in_run(run: Run, count: Count, width: Width, code: u64) -> Int {
+  require code <= max_code(width), run.step <= max_code(width)
+
+  claim result == run_codes(run, count, width).count_of(code)
+  claim never panics
+
   distance = step_between(run.first, code, width)
   if run.step == 0 {
+    proof counts_repeats(run, count, width, code)
     return if distance == 0 { count } else { 0 }
   }
 
   // Every multiple of the step ends in as many zero bits as the step does. Without those the step
   // is odd, so there's one solution in each period of 2^(bits - zeros) indexes.
   zeros = run.step.trailing_zeros()
+  proof step_splits(run.step, zeros, width)
+  proof counts_steps(run, count, width, code, zeros, inverse(run.step >> zeros))
+  proof mask_shifts((distance >> zeros) *% inverse(run.step >> zeros), zeros, width)
   if distance.trailing_zeros() < zeros { return 0 }
   first_index = ((distance >> zeros) *% inverse(run.step >> zeros)) & (max_code(width) >> zeros)
   if first_index >= u64(count) { return 0 }
@@ -156,8 +180,23 @@ fn occurrences_in_run(run: Run, count: Count, width: Width, code: u64) -> Int {
 // Returns the number that gives 1 when it's multiplied by `odd`, modulo 2^64. An odd number is its
 // own inverse in the lowest three bits, and each round of Newton's method doubles that.
 fn inverse(odd: u64) -> u64 {
+  claim if odd & 1 == 1 { odd *% result == 1 }
+  claim never panics
+
   var guess = odd
-  for _ in 0..5 { guess = guess *% (2 -% odd *% guess) }
+  spec var factor = u64(4)
+  spec var rest = 0 -% (odd >> 1) *% (odd >> 1) -% (odd >> 1)
+  proof if odd & 1 == 1 { first_error(odd) }
+  for round in 0..5 {
+    invariant if odd & 1 == 1 { 1 -% odd *% guess == factor *% rest }
+    invariant factor == [u64(4), 1 << 4, 1 << 8, 1 << 16, 1 << 32, 0][round]
+
+    proof if odd & 1 == 1 { error_is_squared(odd, guess, factor, rest) }
+    guess = guess *% (2 -% odd *% guess)
+    spec factor = factor *% factor
+    spec rest = rest *% rest
+  }
+
   guess
 }
 
