@@ -73,6 +73,9 @@ pub fn encode(codes: [u64], width: Width) -> Encoding {
     prove result.body.size <= other.body.size and result.size == other.size
   }
 
+  claim never panics
+  claim terminates
+
   pieces = plan.cheapest_division(codes, width)
   proof plan.prefix_is_divided(codes, width, pieces, codes.size, pieces.size)
 

@@ -55,6 +55,10 @@ pub fn cheapest_division(codes: [u64], width: Width) -> List<Piece> {
     none_is_below_least(codes, width, other, codes.size)
   }
 
+  claim every piece in result { not piece.is_run or piece.count > 1 }
+  claim never panics
+  claim terminates
+
   // The last piece of the cheapest division of each prefix: its count, negated if it's a literal.
   var last_pieces = List.filled(codes.size, 0)
   var literals = Starts {}, runs = Starts {}
@@ -77,6 +81,7 @@ pub fn cheapest_division(codes: [u64], width: Width) -> List<Piece> {
 
     // Each entry so far ends a cheapest division of its prefix.
     invariant every i in 0..at { is_best_last(codes, width, last_pieces[i], i + 1) }
+    invariant every i in 0..at { last_pieces[i] != 1 }
 
     end = at + 1
 
@@ -120,7 +125,11 @@ pub fn cheapest_division(codes: [u64], width: Width) -> List<Piece> {
 }
 
 fn trace_back(last_pieces: [Int]) -> List<Piece> {
+  proved require every i, last in last_pieces { 1 <= max(last, -last) <= i + 1 }
+
   claim result == traced(last_pieces, last_pieces.size)
+  claim never panics
+  claim terminates
 
   var pieces = List<Piece>(), end: Int = last_pieces.size
   while end > 0 {
@@ -161,6 +170,10 @@ fn Starts.add(edit self, at: Size, cost: Int) {
 
 // Returns the best start for a stretch that ends at `end`, with its header added to its cost.
 fn Starts.cheapest(self, end: Int) -> Start {
+  proved require @kept.size > 0, end <= stretch.max_count
+  proved require every start in @kept { start.at < end and start.cost <= 9 * start.at }
+
+  claim never panics
   claim every start in @kept { result.cost <= start.cost + header_bytes(end - start.at) }
   claim any start in @kept {
     result.at == start.at and result.cost == start.cost + header_bytes(end - start.at)

@@ -147,6 +147,9 @@ pub fn pack<T: Packable>(values: [T]) -> Packed<T> fails CodeTooWide {
     }
   }
 
+  claim never panics
+  claim terminates
+
   codes = values.map(value => value.to_code())
   if codes.find_where(code => code > stretch.max_code(T.width)) is some(position) {
     fail CodeTooWide { position, code: codes[position], width: T.width }

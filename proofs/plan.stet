@@ -4,6 +4,8 @@ part of plan
 
 // The size of the cheapest division of codes[..end].
 pub spec fn least(codes: [u64], width: Width, end: Int) -> Int {
+  // A code in a stretch of its own takes at most nine bytes.
+  claim 0 <= result <= 9 * max(end, 0)
   decreases (max(end, 0), max(end, 0) + 1)
 
   if end <= 0 { 0 } else { least_up_to(codes, width, end - 1, end) }
@@ -12,6 +14,7 @@ pub spec fn least(codes: [u64], width: Width, end: Int) -> Int {
 // The same, among the divisions whose last piece starts no later than `start`.
 spec fn least_up_to(codes: [u64], width: Width, start: Int, end: Int) -> Int {
   require 0 <= start < end
+  claim 0 <= result and (start < end - 1 or result <= 9 * end)
   decreases (end, start)
 
   before = least(codes, width, start)
@@ -170,6 +173,10 @@ proof fn headers_grow(count: Int, larger: Int) {
 
 // The division of the first `end` codes that `last_pieces` describes.
 spec fn traced(last_pieces: [Int], end: Int) -> List<Piece> {
+  claim if every last in last_pieces { last != 1 } {
+    every piece in result { not piece.is_run or piece.count > 1 }
+  }
+
   if not (0 < end <= last_pieces.size) { return [] }
   last = last_pieces[end - 1]
   count = max(last, -last)
