@@ -6,7 +6,7 @@ part proofs/encoding
 
 import leb128
 import ./plan
-import ./stretch { Run, Sketch, Stretch, Width }
+import ./stretch { Run, Sketch, Stretch, Width, max_count }
 
 // A search reads up to this many headers, and in return the marks take only a byte per stretch.
 const stretches_per_mark = 16
@@ -63,7 +63,8 @@ spec fn all_have_width(sketches: [Sketch], width: Width) -> Bool {
 pub fn encode(codes: [u64], width: Width) -> Encoding {
   proved require every code in codes { code <= stretch.max_code(width) }
 
-  claim result.codes() == codes and result.width == width
+  claim result.width == width
+  claim result.codes() == codes
   claim every other: Encoding {
     if other.width == width and other.codes() == codes { result.saved().size <= other.saved().size }
   } by {
@@ -229,7 +230,8 @@ pub fn Encoding.occurrences(self, code: u64) -> Int {
 pub fn Encoding.slice(self, start: Size, end: Size) -> Encoding {
   require start <= end <= @size
 
-  claim result.codes() == @codes()[start..end] and result.width == @width
+  claim result.width == @width
+  claim result.codes() == @codes()[start..end]
   claim never panics
   claim terminates
 
@@ -249,7 +251,7 @@ pub fn Encoding.slice(self, start: Size, end: Size) -> Encoding {
 
 // Adds the other's codes at the end. The two stretches that meet become one if they can.
 pub fn Encoding.append(edit self, other: Encoding) {
-  require other.width == @width, @size + other.size <= stretch.max_count
+  require other.width == @width, @size + other.size <= max_count
 
   claim @codes() == (old self).codes() + other.codes() and @width == old @width
   claim never panics
@@ -266,7 +268,7 @@ pub fn Encoding.append(edit self, other: Encoding) {
 
 // Makes `next` a part of the last stretch, or returns false if it can't be.
 fn Encoding.extend_last(edit self, next: Stretch) -> Bool {
-  require next.width == @width, @size + next.count <= stretch.max_count
+  require next.width == @width, @size + next.count <= max_count
 
   claim @codes() == if result { (old self).codes() + next.codes() } else { (old self).codes() }
   claim @width == old @width
@@ -304,13 +306,18 @@ fn Encoding.extend_last(edit self, next: Stretch) -> Bool {
 
 // A stretch, and where it is: `start` counts codes, and `offset` and `end_offset` count bytes.
 pub data Located { stretch: Stretch, start: Size, offset: Size, end_offset: Size }
+  where start + stretch.count <= max_count
 
 // The position just after the stretch's last code.
 pub fn Located.end(self) -> Int { @start + @stretch.count }
 
 pub fn Located.next_mark(self) -> Mark { Mark { start: @end(), offset: @end_offset } }
 
-pub fn Located.code_at(self, position: Int) -> u64 { @stretch.code_at(position - @start) }
+pub fn Located.code_at(self, position: Int) -> u64 {
+  require @start <= position < @end()
+
+  @stretch.code_at(position - @start)
+}
 
 pub spec fn Encoding.has_start(self, start: Int, offset: Int) -> Bool {
   sketch_at(@sketches, start, offset) is not none
@@ -335,14 +342,16 @@ pub spec fn Encoding.holds(self, located: Located) -> Bool {
 pub fn Encoding.locate(self, position: Int) -> Located {
   require 0 <= position < @size
 
-  claim @holds(result) and result.start <= position < result.end()
+  claim @holds(result)
+  claim result.start <= position < result.end()
   claim never panics
   claim terminates
 
   mark = @marks[@marks.partition_point(mark => mark.start <= position) - 1]
   var located = @stretch_at(mark)
   while located.end() <= position {
-    invariant @holds(located) and located.start <= position
+    invariant @holds(located)
+    invariant located.start <= position
     decreases position - located.start
 
     located = @stretch_at(located.next_mark())
@@ -387,7 +396,8 @@ pub Stretches is Iterator {
 pub fn Encoding.stretch_at(self, mark: Mark) -> Located {
   proved require @has_start(mark.start, mark.offset)
 
-  claim @holds(result) and result.start == mark.start
+  claim @holds(result)
+  claim result.start == mark.start
   claim never panics
 
   proof if sketch_at(@sketches, mark.start, mark.offset) is some(sketch) {
@@ -402,7 +412,7 @@ pub fn Encoding.stretch_at(self, mark: Mark) -> Located {
 }
 
 fn Encoding.push(edit self, next: Stretch) {
-  require next.width == @width, @size + next.count <= stretch.max_count
+  require next.width == @width, @size + next.count <= max_count
 
   claim @sketches == old @sketches + [next.sketch()]
   claim @codes() == (old self).codes() + next.codes()

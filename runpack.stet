@@ -3,6 +3,12 @@
 
 pub module
 
+// The guards in this file's generic code have to follow from types and `where` clauses. Claims
+// don't cover a user's type whose methods use a port, so a guard that needed one would stop their
+// release.
+must not panic
+must terminate
+
 import ./encoding { Encoding, Located }
 import ./stretch
 
@@ -126,8 +132,7 @@ pub type Refusal = encoding.Refusal
 pub type WrongWidth = encoding.WrongWidth
 pub type OverLimit = encoding.OverLimit
 
-pub type Packed<T: Packable> { encoding: Encoding }
-  claim @encoding.width == T.width
+pub type Packed<T: Packable> { encoding: Encoding } where encoding.width == T.width
 
 // The plain list of codes that a packed sequence stands for. The claims below are about this list.
 pub spec fn Packed.codes(self) -> List<u64> { @encoding.codes() }
@@ -311,9 +316,8 @@ pub type Reader<T: Packable> {
   encoding: read Encoding,
   pub readonly position: Size,
   current: Located?,
-}
-  claim @position <= @encoding.size
-  claim if @current is some(last) { @encoding.holds(last) and last.start <= @position }
+} where position <= encoding.size and (current is not some(last) or last.start <= position)
+  claim if @current is some(last) { @encoding.holds(last) }
 
 // All of the sequence's codes, including those that the reader has passed.
 pub spec fn Reader.codes(self) -> List<u64> { @encoding.codes() }

@@ -303,5 +303,7 @@ fn to_zigzag(step: u64, width: Width) -> u64 {
 }
 
 fn from_zigzag(zigzag: u64, width: Width) -> u64 {
+  require zigzag <= max_code(width)
+
   if zigzag % 2 == 0 { zigzag / 2 } else { max_code(width) - zigzag / 2 }
 }

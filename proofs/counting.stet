@@ -169,7 +169,9 @@ proof fn one_more_index(count: u64, first: u64, bits: Int) {
   require 1 <= bits <= 64, count < max_count, low_bits(first, bits) == first
 
   claim periods(count +% 1, first, bits)
-    == periods(count, first, bits) + if low_bits(count, bits) == first { 1 } else { 0 } by bits
+      == periods(count, first, bits) + if low_bits(count, bits) == first { 1 } else { 0 } by {
+    cases bits
+  }
 }
 
 proof fn counts_periods(codes: [u64], code: u64, first: u64, bits: Int) {
