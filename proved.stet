@@ -1,0 +1,58 @@
+// The rules that take several calls, in terms of a user's own values.
+
+import ./runpack { Packable, Packed, from_bytes, pack }
+
+// What Packable asks of a type: a value's code fits in the width, and leads back to that value.
+pub spec fn is_mapped_well<T: Packable>(value: T) -> Bool {
+  value.to_code() < 1 << (8 * T.width) and identical(T.from_code(value.to_code()), some(value))
+}
+
+pub proof fn flags_are_mapped_well(flag: Bool) { claim is_mapped_well(flag) }
+
+pub proof fn unsigned_numbers_are_mapped_well(a: u8, b: u16, c: u32, d: u64) {
+  claim is_mapped_well(a) and is_mapped_well(b) and is_mapped_well(c) and is_mapped_well(d)
+}
+
+pub proof fn signed_numbers_are_mapped_well(a: i8, b: i16, c: i32, d: Int) {
+  claim is_mapped_well(a) and is_mapped_well(b) and is_mapped_well(c) and is_mapped_well(d)
+}
+
+pub proof fn floats_are_mapped_well(single: F32, double: F64) {
+  claim is_mapped_well(single) and is_mapped_well(double)
+}
+
+pub proof fn values_come_back<T: Packable>(values: [T]) {
+  require every value in values { is_mapped_well(value) }
+
+  claim identical(pack(values).unpack(), values)
+}
+
+pub proof fn saved_values_come_back<T: Packable>(values: [T], limit: Size) {
+  require values.size <= limit, every value in values { is_mapped_well(value) }
+
+  claim identical(from_bytes<T>(pack(values).to_bytes(), limit).unpack(), values)
+}
+
+pub proof fn unpacking_keeps_to_the_limit<T: Packable>(bytes: [u8], limit: Size) {
+  claim if from_bytes<T>(bytes, limit) returns loaded and loaded.unpack() returns values {
+    values.size <= limit
+  }
+}
+
+// Reads all that some bytes stand for, going on past unknown codes, and returns how many it met.
+pub fn reading_keeps_to_the_limit<T: Packable>(bytes: [u8], limit: Size) -> Int {
+  claim result <= limit
+  claim never panics
+  claim terminates
+
+  loaded = from_bytes<T>(bytes, limit) catch _ { return 0 }
+  var reader = loaded.reader(), met = 0
+  loop {
+    invariant met == reader.position and reader.codes().size == loaded.size()
+    decreases limit - met
+
+    is_over = (reader.next() is none) catch _ { false }
+    if is_over { return met }
+    met += 1
+  }
+}
