@@ -27,7 +27,8 @@ pub type Encoding {
   claim all_have_width(@sketches, @width)
   claim @body == bytes_of(@sketches)
   claim @size == codes_of(@sketches).size
-  claim @stretch_count <= @size
+  claim @stretch_count == @sketches.size and @stretch_count <= @size
+  claim @marks.size == (@stretch_count + stretches_per_mark - 1) / stretches_per_mark
   claim are_starts(@marks, @sketches)
   claim if @size == 0 { @marks.size == 0 } else { @marks.size > 0 and @marks[0].start == 0 }
 

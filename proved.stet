@@ -42,6 +42,7 @@ pub proof fn unpacking_keeps_to_the_limit<T: Packable>(bytes: [u8], limit: Size)
 // Reads all that some bytes stand for, going on past unknown codes, and returns how many it met.
 pub fn reading_keeps_to_the_limit<T: Packable>(bytes: [u8], limit: Size) -> Int {
   claim result <= limit
+  claim if from_bytes<T>(bytes, limit) returns loaded { result == loaded.size() }
   claim never panics
   claim terminates
 

@@ -348,6 +348,22 @@ test "joining leaves long runs unexpanded, up to the most that the format holds"
   expect counter.size() == max_size
 }
 
+test "no call expands a long run of either kind that lies between other stretches" {
+  step = each(0, 1, 6)
+  var run = pack(List.filled_by(256, i => u8.wrap(8 + step * i)))
+  for _ in 0..42 { run = run.join(run) }
+  length = 1 << 50
+  joined = pack(noise(5)).join(run).join(pack(noise(5)))
+  whole = from_bytes<u8>(joined.to_bytes(), length + 10)
+  expect whole.count(8) == length / 256 * step.gcd(256)
+  expect whole.get(length + 4) == u8.wrap(8 - step)
+
+  inner = try whole.slice(1, length + 9)
+  var reader = inner.reader()
+  expect reader.next() == 200 and reader.skip(length + 3) == length + 3
+  expect (copy reader).list() == noise(4)
+}
+
 type Edit = append(u32) | prepend(u32) | append_few(List<Status>) | trim(u8, u8) | double | reload
 
 test "any series of slices, joins and reloads agrees with a plain list" (edits: List<Edit>) {

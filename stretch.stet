@@ -35,6 +35,9 @@ pub data Stretch { width: Width, count: Count, content: Content }
 
 pub fn max_code(width: Width) -> u64 { u64.max_value() >> (64 - 8 * width) }
 
+// Both the code and its claims call it, so it has a claim of its own.
+claim every width: Width { max_code(width) == (1 << (8 * width)) - 1 }
+
 // The step that leads from one code to the next.
 pub fn step_between(code: u64, next: u64, width: Width) -> u64 {
   claim result <= max_code(width)
