@@ -238,7 +238,7 @@ pub fn Encoding.slice(self, start: Size, end: Size) -> Encoding {
 
   var sliced = Encoding { width: @width }
   for located in @stretches(start, end) {
-    invariant _rest.upcoming is not some(next) or start < min(next.end(), end)
+    invariant _rest.reached() == end or start < min(@stretch_at(_rest.mark).end(), end)
     invariant sliced.codes() == @codes()[start..max(start, _rest.reached())]
     decreases end - _rest.reached()
 
@@ -328,7 +328,8 @@ pub spec fn Encoding.has_start(self, start: Int, offset: Int) -> Bool {
 pub spec fn Encoding.holds(self, located: Located) -> Bool {
   sketch = located.stretch.sketch()
   end = located.start + sketch.count
-  sketch.width == @width
+  sketch_at(@sketches, located.start, located.offset) == some(sketch)
+    and sketch.width == @width
     and end <= @size
     and sketch.codes() == @codes()[located.start..end]
     and located.end_offset == located.offset + sketch.bytes().size
@@ -366,30 +367,38 @@ pub fn Encoding.stretches(self, start: Size, end: Size) -> Stretches {
   require start <= end <= @size
 
   claim identical(result.encoding, self) and result.end == end
-  claim if result.upcoming is some(first) {
-    first.start <= start < first.end() and start < end
+  claim result.reached() <= start
+  claim result.reached() == end or start < min(@stretch_at(result.mark).end(), end)
+
+  mark = if start == end {
+    Mark { start, offset: 0 }
+  } else if start == 0 {
+    @marks[0]
   } else {
-    start == end
+    first = @locate(start)
+    Mark { start: first.start, offset: first.offset }
   }
 
-  Stretches { encoding: self, end, upcoming: if start < end { @locate(start) } else { none } }
+  Stretches { encoding: self, mark, end }
 }
 
+// `mark` is where the next stretch starts.
 pub type Stretches {
   pub readonly encoding: read Encoding,
+  pub readonly mark: Mark,
   pub readonly end: Size,
-  pub readonly upcoming: Located?,
 }
   claim @end <= @encoding.size
-  claim if @upcoming is some(located) { @encoding.holds(located) and located.start < @end }
+  claim if @mark.start < @end { @encoding.has_start(@mark.start, @mark.offset) }
 
 // The position that the stretches so far have reached, or `end` if they've gone past it.
-pub spec fn Stretches.reached(self) -> Int { @upcoming?.start else @end }
+pub spec fn Stretches.reached(self) -> Int { min(@mark.start, @end) }
 
 pub Stretches is Iterator {
   fn next(edit self) -> Located? {
-    located = try @upcoming
-    @upcoming = if located.end() < @end { @encoding.stretch_at(located.next_mark()) } else { none }
+    if @mark.start >= @end { return none }
+    located = @encoding.stretch_at(@mark)
+    @mark = located.next_mark()
     located
   }
 }
