@@ -170,7 +170,6 @@ pub fn from_bytes(bytes: [u8], width: Width, max_values: Size) -> Encoding fails
   }
 
   while encoding.size < size {
-    invariant encoding.width == width and encoding.size <= size
     invariant every original: Encoding {
       if original.is_saved_as(bytes, width) {
         is_loaded_up_to(bytes, offset, encoding.sketches, original)
@@ -259,7 +258,6 @@ pub fn Encoding.append(edit self, other: Encoding) {
   claim terminates
 
   for located in other.stretches(0, other.size) {
-    invariant @width == other.width
     invariant @codes() == (old self).codes() + other.codes()[.._rest.reached()]
     decreases other.size - _rest.reached()
 
@@ -352,8 +350,6 @@ pub fn Encoding.locate(self, position: Int) -> Located {
   mark = @marks[@marks.partition_point(mark => mark.start <= position) - 1]
   var located = @stretch_at(mark)
   while located.end() <= position {
-    invariant @holds(located)
-    invariant located.start <= position
     decreases position - located.start
 
     located = @stretch_at(located.next_mark())
@@ -429,8 +425,6 @@ fn Encoding.push(edit self, next: Stretch) {
   claim @size == old @size + next.count and @width == old @width
   claim never panics
 
-  proof one_more(@sketches, next.sketch())
-  proof adding_keeps_marks(@marks, @sketches, next.sketch())
   if @stretch_count % stretches_per_mark == 0 {
     @marks.push(Mark { start: @size, offset: @body.size })
   }

@@ -215,7 +215,6 @@ pub fn Packed.unpack(self) -> List<T> fails UnknownCode {
 
     for index in 0..located.stretch.count {
       invariant values.size == located.start + index
-      invariant every i, value in values { identical(some(value), T.from_code(@codes()[i])) }
 
       values.push(value_of<T>(located.stretch.code_at(index), located.start + index))
     }

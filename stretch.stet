@@ -138,10 +138,7 @@ pub fn Stretch.occurrences(self, code: u64) -> Int {
     :literal(bytes) => {
       var found = 0
       for index in 0..@count {
-        invariant found == @codes()[..index].count_of(code)
-
         prove load_code(bytes[index * @width..], @width) == @codes()[index] by {
-          unfold @sketch().codes()
           loads_stored_code(bytes, @count, @width, index)
         }
 
@@ -191,6 +188,7 @@ fn inverse(odd: u64) -> u64 {
   spec var rest = 0 -% (odd >> 1) *% (odd >> 1) -% (odd >> 1)
   proof if odd & 1 == 1 { first_error(odd) }
   for round in 0..5 {
+    // The error is a multiple of `factor`, which wraps around to 0 in the last round.
     invariant if odd & 1 == 1 { 1 -% odd *% guess == factor *% rest }
     invariant factor == [u64(4), 1 << 4, 1 << 8, 1 << 16, 1 << 32, 0][round]
 
@@ -228,7 +226,7 @@ pub fn run_payload_size(step: u64, width: Width) -> Int {
 }
 
 pub fn Stretch.write(self, edit out: List<u8>) {
-  claim out == old out + @sketch().bytes() by { unfold @sketch().bytes() }
+  claim out == old out + @sketch().bytes()
 
   // It takes the number of bytes that the choice of a division counts on.
   claim out.size - old out.size

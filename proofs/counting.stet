@@ -18,7 +18,6 @@ proof fn first_error(odd: u64) {
   claim 1 -% odd *% odd == 4 *% (0 -% half *% half -% half)
 
   prove odd == 2 *% half +% 1 by bits
-  prove 1 -% (2 *% half +% 1) *% (2 *% half +% 1) == 4 *% (0 -% half *% half -% half)
 }
 
 spec fn low_bits(number: u64, bits: Int) -> u64 {
@@ -117,8 +116,8 @@ proof fn mask_comes_first(moved: u64, mask: u64, zeros: Int) {
   require 0 <= zeros < 64
 
   spec kept = moved & (mask >> zeros)
-  claim (moved <<% zeros) & mask == kept <<% zeros by { cases zeros }
-  claim (kept <<% zeros) >> zeros == kept by { cases zeros }
+  claim (moved <<% zeros) & mask == kept <<% zeros
+  claim (kept <<% zeros) >> zeros == kept
 }
 
 proof fn zeros_cancel(moved: u64, distance: u64, zeros: Int, width: Width) {
@@ -169,9 +168,7 @@ proof fn one_more_index(count: u64, first: u64, bits: Int) {
   require 1 <= bits <= 64, count < max_count, low_bits(first, bits) == first
 
   claim periods(count +% 1, first, bits)
-      == periods(count, first, bits) + if low_bits(count, bits) == first { 1 } else { 0 } by {
-    cases bits
-  }
+    == periods(count, first, bits) + if low_bits(count, bits) == first { 1 } else { 0 }
 }
 
 proof fn counts_periods(codes: [u64], code: u64, first: u64, bits: Int) {

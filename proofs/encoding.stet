@@ -31,20 +31,8 @@ proof fn is_in_place(sketches: [Sketch], width: Width, start: Int, offset: Int, 
   }
 }
 
-proof fn one_more(sketches: [Sketch], next: Sketch) {
-  claim codes_of(sketches + [next]) == codes_of(sketches) + next.codes()
-  claim bytes_of(sketches + [next]) == bytes_of(sketches) + next.bytes()
-  claim sketch_at(sketches + [next], codes_of(sketches).size, bytes_of(sketches).size) is not none
-}
-
 spec fn are_starts(marks: [Mark], sketches: [Sketch]) -> Bool {
   every mark in marks { sketch_at(sketches, mark.start, mark.offset) is not none }
-}
-
-proof fn adding_keeps_marks(marks: [Mark], sketches: [Sketch], next: Sketch) {
-  require are_starts(marks, sketches)
-
-  claim are_starts(marks, sketches + [next])
 }
 
 proof fn last_is_replaced(marks: [Mark], sketches: [Sketch], last: Sketch, merged: Sketch) {
@@ -73,7 +61,6 @@ proof fn run_has_its_codes(codes: [u64], start: Int, sketch: Sketch) {
   claim sketch.codes() == codes[start..end]
   claim sketch.bytes().size == plan.piece_size(codes, width, true, start, end)
 
-  unfold sketch.codes()
   stretch.sketch_takes(sketch)
   if sketch.run is some(run) {
     prove every i in 0..sketch.count { sketch.codes()[i] == codes[start + i] } by {
@@ -103,7 +90,6 @@ proof fn run_has_code(
     stretch.run_starts(run, count, width)
   } else {
     run_has_code(codes, width, start, run, count, i - 1)
-    prove plan.step_to(codes, width, start + i) == run.step
     stretch.run_goes_on(run, count, width, i, codes[start + i])
   }
 }
@@ -128,7 +114,6 @@ proof fn is_a_division(sketches: [Sketch], codes: [u64], width: Width) {
     before = sketches[..sketches.size - 1]
     is_a_division(before, codes, width)
     is_a_piece(codes, codes_of(before).size, last)
-    prove pieces_of(sketches)[..pieces_of(sketches).size - 1] == pieces_of(before)
   }
 }
 
@@ -144,11 +129,9 @@ proof fn is_a_piece(codes: [u64], start: Int, sketch: Sketch) {
   claim plan.fits(codes, width, sketch.run is not none, start, end)
   claim plan.piece_size(codes, width, sketch.run is not none, start, end) <= sketch.bytes().size
 
-  unfold sketch.codes()
   stretch.sketch_takes(sketch)
   if sketch.run is some(run) {
     prove every i in start + 1..end { plan.step_to(codes, width, i) == run.step } by {
-      prove codes[i] == sketch.codes()[i - start] and codes[i - 1] == sketch.codes()[i - start - 1]
       stretch.run_goes_on(run, sketch.count, width, i - start, codes[i])
     }
   }
@@ -167,8 +150,6 @@ proof fn preamble_reads_back(bytes: [u8], original: Encoding) {
   require original.saved() == bytes
 
   claim has_preamble(bytes, original)
-
-  stretch.varint_reads_back(bytes, 1, u64(original.size))
 }
 
 // Whether `loaded` is the first of the original's stretches, and `offset` is where they end.

@@ -223,5 +223,4 @@ pub proof fn next_piece_fits(codes: [u64], width: Width, pieces: [Piece], done: 
     and larger == size + piece_size(codes, width, piece.is_run, start, end)
 
   prefix_is_divided(codes, width, pieces, codes.size, done + 1)
-  prove pieces[..done + 1][..done] == pieces[..done]
 }

@@ -116,20 +116,6 @@ proof fn word_is(bytes: [u8], number: u64, width: Width) {
   require bytes.size == width, every k in 0..width { bytes[k] == u8.wrap(number >> (8 * k)) }
 
   claim word(bytes) == number & max_code(width)
-
-  prove every k in 0..8 { u8.wrap(word(bytes) >> (8 * k)) == (bytes.get(k) else 0) } by {
-    unfold word(bytes)
-    cases k
-  }
-
-  low_bytes_agree(word(bytes), number, width)
-  high_bytes_are_zero(word(bytes), width)
-}
-
-proof fn high_bytes_are_zero(x: u64, width: Width) {
-  require every k in 0..8 { k < width or u8.wrap(x >> (8 * k)) == 0 }
-
-  claim x & max_code(width) == x by bits
 }
 
 proof fn loads_word(bytes: [u8], width: Width) {
@@ -144,9 +130,6 @@ proof fn code_reads_back(code: u64, width: Width) {
   require code <= max_code(width)
 
   claim word(saved_code(code, width)) == code
-
-  word_is(saved_code(code, width), code, width)
-  prove code & max_code(width) == code by bits
 }
 
 proof fn loads_stored_code(stored: [u8], count: Int, width: Width, i: Int) {
@@ -159,17 +142,14 @@ proof fn loads_stored_code(stored: [u8], count: Int, width: Width, i: Int) {
     loads_stored_code(stored, count - 1, width, i)
   } else {
     loads_word(stored[i * width..], width)
-    prove stored[i * width..][..width] == stored[(count - 1) * width..count * width]
   }
 }
 
-pub proof fn varint_reads_back(bytes: [u8], at: Int, number: u64) {
+proof fn varint_reads_back(bytes: [u8], at: Int, number: u64) {
   require appears_at(bytes, leb128.encoding(Int(number)), at)
 
   claim leb128.end(bytes[at..], 0) == leb128.encoding(Int(number)).size
   claim leb128.first(bytes[at..]) == number
-
-  leb128.reads_back(bytes[at..], number)
 }
 
 // Wherever a stretch's bytes are, `read` finds that stretch, and stops at their end.
@@ -183,31 +163,23 @@ pub proof fn reads_back(bytes: [u8], offset: Size, saved: Sketch) {
   width = saved.width
   header = saved_header(saved.kind(), saved.count)
   at = offset + header.size
-  unfold saved.bytes()
-  halves_appear(bytes, header, saved.payload(), offset)
-  varint_reads_back(bytes, offset, u64((saved.count - 1) * 4 + Int(saved.kind())))
   if saved.run is some(run) {
     if run.step != 0 {
       zigzag = to_zigzag(run.step, width)
-      halves_appear(bytes, saved_code(run.first, width), leb128.encoding(Int(zigzag)), at)
       varint_reads_back(bytes, at + width, zigzag)
     }
 
     prove bytes[at..at + width][..width] == saved_code(run.first, width)
     loads_word(bytes[at..at + width], width)
     code_reads_back(run.first, width)
-  } else {
-    prove bytes[at..at + saved.count * width] == saved.stored
   }
 }
 
-pub proof fn halves_appear(bytes: [u8], front: [u8], back: [u8], at: Int) {
+proof fn halves_appear(bytes: [u8], front: [u8], back: [u8], at: Int) {
   require appears_at(bytes, front + back, at)
 
   claim appears_at(bytes, front, at)
   claim appears_at(bytes, back, at + front.size)
-
-  prove every k in 0..back.size { (front + back)[front.size + k] == back[k] }
 }
 
 proof fn stored_codes_join(a: [u8], a_count: Int, b: [u8], b_count: Int, width: Width) {
@@ -217,26 +189,7 @@ proof fn stored_codes_join(a: [u8], a_count: Int, b: [u8], b_count: Int, width: 
     == stored_codes(a, a_count, width) + stored_codes(b, b_count, width)
   decreases b_count
 
-  if b_count == 0 {
-    later_bytes_are_ignored(a, b, a_count, width)
-  } else {
-    stored_codes_join(a, a_count, b, b_count - 1, width)
-    prove (a + b)[(a_count + b_count - 1) * width..(a_count + b_count) * width]
-      == b[(b_count - 1) * width..b_count * width]
-  }
-}
-
-proof fn later_bytes_are_ignored(stored: [u8], later: [u8], count: Int, width: Width) {
-  require 0 <= count, count * width <= stored.size
-
-  claim stored_codes(stored + later, count, width) == stored_codes(stored, count, width)
-  decreases count
-
-  if count > 0 {
-    later_bytes_are_ignored(stored, later, count - 1, width)
-    prove (stored + later)[(count - 1) * width..count * width]
-      == stored[(count - 1) * width..count * width]
-  }
+  if b_count > 0 { stored_codes_join(a, a_count, b, b_count - 1, width) }
 }
 
 pub proof fn literals_merge(a: Sketch, b: Sketch) {
@@ -247,11 +200,6 @@ pub proof fn literals_merge(a: Sketch, b: Sketch) {
   claim a.merged_literal(b).bytes()
     == saved_header(:literal, a.count + b.count) + a.stored + b.stored
 
-  unfold a.codes()
-  unfold b.codes()
-  unfold a.merged_literal(b).codes()
-  unfold a.bytes()
-  unfold a.merged_literal(b).bytes()
   stored_codes_join(a.stored, a.count, b.stored, b.count, a.width)
 }
 
@@ -261,10 +209,7 @@ pub proof fn one_more_is_stored(stored: [u8], count: Int, code: u64, width: Widt
   claim stored_codes(stored + saved_code(code, width), count + 1, width)
     == stored_codes(stored, count, width) + [code]
 
-  later_bytes_are_ignored(stored, saved_code(code, width), count, width)
   code_reads_back(code, width)
-  prove (stored + saved_code(code, width))[count * width..(count + 1) * width]
-    == saved_code(code, width)
 }
 
 pub proof fn sketch_takes(sketch: Sketch) {
@@ -274,7 +219,6 @@ pub proof fn sketch_takes(sketch: Sketch) {
       none => sketch.count * sketch.width
     }
 
-  unfold sketch.bytes()
   header_takes(sketch.count, (sketch.count - 1) * 4 + Int(sketch.kind()))
   if sketch.run is some(run) { varint_takes(to_zigzag(run.step, sketch.width)) }
 }
@@ -283,8 +227,6 @@ pub proof fn run_starts(run: Run, count: Count, width: Width) {
   require run.first <= max_code(width)
 
   claim run_codes(run, count, width)[0] == run.first
-
-  first_steps(run.first, run.step, 0, width)
 }
 
 // A run's next code is the only one that's a step away from the code before.
