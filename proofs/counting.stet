@@ -169,6 +169,26 @@ proof fn one_more_index(count: u64, first: u64, bits: Int) {
 
   claim periods(count +% 1, first, bits)
     == periods(count, first, bits) + if low_bits(count, bits) == first { 1 } else { 0 }
+
+  // These steps avoid a long search, which each user's first release would have to repeat.
+  if first < count and bits < 64 {
+    is_periods_apart(count, first, bits)
+    period_starts(count -% first, bits)
+    prove count +% 1 -% 1 -% first == count -% first and count -% 1 -% first == count -% first -% 1
+  }
+}
+
+proof fn is_periods_apart(index: u64, first: u64, bits: Int) {
+  require 1 <= bits < 64, low_bits(first, bits) == first
+
+  claim (low_bits(index, bits) == first) == (low_bits(index -% first, bits) == 0) by bits
+}
+
+proof fn period_starts(index: u64, bits: Int) {
+  require 1 <= bits < 64, index > 0
+
+  claim index >> bits
+    == ((index -% 1) >> bits) + if low_bits(index, bits) == 0 { 1 } else { 0 } by bits
 }
 
 proof fn counts_periods(codes: [u64], code: u64, first: u64, bits: Int) {

@@ -175,13 +175,6 @@ pub proof fn reads_back(bytes: [u8], offset: Size, saved: Sketch) {
   }
 }
 
-proof fn halves_appear(bytes: [u8], front: [u8], back: [u8], at: Int) {
-  require appears_at(bytes, front + back, at)
-
-  claim appears_at(bytes, front, at)
-  claim appears_at(bytes, back, at + front.size)
-}
-
 proof fn stored_codes_join(a: [u8], a_count: Int, b: [u8], b_count: Int, width: Width) {
   require 0 <= a_count, a.size == a_count * width, 0 <= b_count, b_count * width <= b.size
 
