@@ -74,20 +74,42 @@ header, `(count - 1) * 4 + kind`, which takes one byte for up to 32 values and t
 There's no checksum, so a changed byte can give other values. Input that's cut short is refused.
 
 ## What's proved
-- The division that `pack` chooses covers the values exactly, and no other division is smaller.
-  Each stretch is written in the number of bytes that this choice counts on. The short loop that
-  turns the division into stretches is only tested.
-- `from_bytes` ends, and doesn't panic, on any bytes, short of running out of memory. What it returns
-  has a `size()` within the limit. That it accepts what was saved, and that reading then gives just
-  `size()` values, is only tested.
-- Trimming one stretch, or merging two into a run, keeps each code as it was. Finding the stretches
-  for a slice or a join, and merging two literals, is only tested.
-- `get` and `slice` return none only for a position or a range that's outside the sequence. `append`
-  fails only if the result would be too long, and then changes nothing.
+These hold for every packed sequence, whether it came from `pack`, a slice, a join or hostile bytes.
+The claims are in runpack.stet, and those about several calls are in proved.stet.
+
+- **You get your values back.** `unpack` returns what was packed, also after saving and loading.
+  What `to_bytes` wrote always loads, unless it's over the limit. `pack` fails only if a code is too
+  wide.
+- **A fresh encoding is the smallest.** No other series of repeats, steps and literals that stands
+  for the same values is saved in fewer bytes than what `pack` returns.
+- **Each call agrees with the plain list.** That covers `size`, `unpack`, `get`, a reader's `next`
+  and `skip`, `count`, `slice`, `join` and `append`. `byte_size` is the size of the saved bytes.
+- **They refuse nothing else.** Reading fails only at a code that `from_code` refuses. `get` and
+  `slice` return none only outside the sequence. A join fails only beyond 2^56 values, and `append`
+  then changes nothing.
+- **The limit holds.** Whatever bytes `from_bytes` accepts, neither `unpack` nor a reader then
+  produces more than `max_values` values.
+- **No call panics or runs forever,** on any input.
+
+Where the proofs stop:
+- Getting a value back needs its code to fit the width, and `from_code` to undo `to_code`. That's
+  proved for the built-in types. For your own it's up to you, and so is that those two methods
+  return, and always give the same answer.
+- Memory can still run out. `unpack` needs room for every value, so choose a limit that you can hold.
+- They show that this version reads what it writes. That the format stays the same is only tested.
+
+The package says `must not panic`, so `stet add` and your first release prove that again, which takes
+some seconds. `stet add` still counts a `panic`, and a few guards and loops, which the claims rule out.
 
 ## What's only tested
-- Packing, saving, loading and unpacking give back the same values, at every width.
-- A fresh encoding's bytes are as few as a separate, quadratic search finds.
-- `get`, readers, `count`, `slice` and `join` agree with a plain list, also after any series of
-  slices, joins and reloads. They leave a run of 2^50 values unexpanded.
-- The times above, which test/large.stet measures on millions of values.
+- The exact saved bytes of each kind of stretch, and of each built-in type.
+- Input that's cut short, has bytes left over or has another width is refused, and what the
+  failures' messages say.
+- Loading, `get`, skipping, counting, slicing and joining leave a run of 2^50 values unexpanded.
+- A join merges the stretches that meet, and is no larger than the two apart. A slice is no larger
+  than the whole.
+- The times above, which test/large.stet prints for millions of values. No test fails on them, and
+  the memory figures were measured by hand.
+
+The tests also compare each call with a plain list, and a fresh encoding's size with a separate,
+quadratic search, in case a claim says the wrong thing.
