@@ -410,6 +410,16 @@ test "a flag's code is 0 or 1" {
   expect from_bytes<Bool>([1, 1, 0, 2], 1).unpack() fails UnknownCode { position: 0, code: 2 }
 }
 
+test "a NaN has one code, so that no NaN is read which count would miss" {
+  singles = from_bytes<F32>(pack([u32(0x7fc0_0000), 0xffc0_0000]).to_bytes(), 2)
+  expect singles.count(try singles.get(0)) == 1
+  expect singles.unpack() fails UnknownCode { position: 1, code: 0xffc0_0000 }
+
+  doubles = from_bytes<F64>(pack([u64(0x7ff8) << 48, 0x7ff8_0000_0000_0001]).to_bytes(), 2)
+  expect doubles.count(try doubles.get(0)) == 1
+  expect doubles.unpack() fails UnknownCode { position: 1, code: 0x7ff8_0000_0000_0001 }
+}
+
 test "each failure explains itself" {
   expect "{CodeTooWide { position: 4, code: 256, width: 1 }}"
     == "value 4 has the code 256, which doesn't fit in 1 byte"
