@@ -21,6 +21,29 @@ pub proof fn floats_are_mapped_well(single: F32, double: F64) {
   claim is_mapped_well(single) and is_mapped_well(double)
 }
 
+// Packable also asks that `from_code` accepts only a value's own code, since `count` looks for no
+// other.
+pub spec fn is_read_strictly<T: Packable>(code: u64) -> Bool {
+  T.from_code(code) is not some(value) or value.to_code() == code
+}
+
+pub proof fn built_in_types_are_read_strictly(code: u64) {
+  claim is_read_strictly<Bool>(code)
+  claim is_read_strictly<u8>(code) and is_read_strictly<i8>(code)
+  claim is_read_strictly<u16>(code) and is_read_strictly<i16>(code)
+  claim is_read_strictly<u32>(code) and is_read_strictly<i32>(code)
+  claim is_read_strictly<u64>(code) and is_read_strictly<Int>(code)
+  claim is_read_strictly<F32>(code) and is_read_strictly<F64>(code)
+}
+
+pub proof fn count_agrees_with_unpack<T: Packable>(packed: Packed<T>, value: T) {
+  require is_mapped_well(value), every code in packed.codes() { is_read_strictly<T>(code) }
+
+  claim if packed.unpack() returns values {
+    packed.count(value) == values.count(each => identical(each, value))
+  }
+}
+
 pub proof fn values_come_back<T: Packable>(values: [T]) {
   require every value in values { is_mapped_well(value) }
 
