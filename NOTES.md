@@ -19,6 +19,8 @@
 
 ## Other rules
 - Two values are the same if their codes are, so `count` tells 0.0 from -0.0, and can count a NaN.
+- Every NaN is packed with the same code, since Stet has only one. Any other NaN pattern in loaded
+  bytes is an unknown code. To read those, load them as u32 or u64.
 - A reader that fails on an unknown code has moved past that value, and can go on.
 - Skipping past the end stops at the end, and `skip` returns how many values it passed.
 - Loading accepts input that's larger than it need be, such as padded varints, and refuses bytes

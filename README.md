@@ -95,6 +95,9 @@ Where the proofs stop:
 - Getting a value back needs its code to fit the width, and `from_code` to undo `to_code`. That's
   proved for the built-in types. For your own it's up to you, and so is that those two methods
   return, and always give the same answer.
+- `count` looks for a value's code. It agrees with what's read if `from_code` refuses every code
+  that `to_code` never gives, which is proved for the built-in types. If yours reads such codes as
+  a stand-in, such as `:other`, `count` misses those in bytes that another type or program wrote.
 - Memory can still run out. `unpack` needs room for every value, so choose a limit that you can hold.
 - They show that this version reads what it writes. That the format stays the same is only tested.
 

@@ -21,7 +21,7 @@ pub trait Packable: Owned {
   const width: Width
   to_code(self) -> u64
 
-  // Returns none if no value has this code.
+  // Returns none if no value has this code. If it returned a stand-in, `count` would miss that.
   from_code(code: u64) -> Self?
 }
 
@@ -86,17 +86,26 @@ pub Int is Packable {
   fn from_code(code: u64) -> Int? { Int.wrap(code) }
 }
 
-// A float's code is its bits, so 0.0 and -0.0 differ.
+// A float's code is its bits, so 0.0 and -0.0 differ. Stet has only one NaN, so the other NaN
+// patterns are no value's code.
 pub F32 is Packable {
   width = 4
   fn to_code(self) -> u64 { @bits() }
-  fn from_code(code: u64) -> F32? { F32.from_bits(try u32.of(code)) }
+
+  fn from_code(code: u64) -> F32? {
+    value = F32.from_bits(try u32.of(code))
+    if value.bits() == code { value } else { none }
+  }
 }
 
 pub F64 is Packable {
   width = 8
   fn to_code(self) -> u64 { @bits() }
-  fn from_code(code: u64) -> F64? { F64.from_bits(code) }
+
+  fn from_code(code: u64) -> F64? {
+    value = F64.from_bits(code)
+    if value.bits() == code { value } else { none }
+  }
 }
 
 // A value was given a code that doesn't fit in its type's width.

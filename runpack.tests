@@ -420,6 +420,12 @@ test "a NaN has one code, so that no NaN is read which count would miss" {
   expect doubles.unpack() fails UnknownCode { position: 1, code: 0x7ff8_0000_0000_0001 }
 }
 
+test "a NaN that arithmetic made comes back, whatever its sign" {
+  nan = F64.infinity() * each(0.0, -0.0)
+  packed = pack([nan, -nan, F64.infinity(), -F64.infinity()])
+  expect packed.unpack().count(x => x.is_nan()) == 2 and packed.count(nan) == 2
+}
+
 test "each failure explains itself" {
   expect "{CodeTooWide { position: 4, code: 256, width: 1 }}"
     == "value 4 has the code 256, which doesn't fit in 1 byte"
