@@ -208,6 +208,35 @@ test "with any one byte changed, input is refused or keeps to the limit" {
   expect accepted >= 5 * 256  // Five of the bytes are codes, which can be anything.
 }
 
+fn check_loading<n>(bytes: [u8]) {
+  loaded = some(from_bytes<Raw<n>>(bytes, 100)) catch _ { none }
+  expect loaded.map(packed => packed.unpack().map(raw => raw.code)) == model.decode(bytes, n, 100)
+}
+
+fn check_damage<n>(seed: u32, byte: u8) {
+  saved = pack(model.sample(seed, n, 4, 5).map(code => Raw<n> { code })).to_bytes()
+  for at in 0..=saved.size {
+    (before, after) = (saved[..at], saved[at..])
+    check_loading<n>(before)
+    check_loading<n>(concat([before, [byte], after]))
+    if not after.is_empty() { check_loading<n>(concat([before, [byte], after[1..]])) }
+
+    // This makes a varint that starts here about as wide as a code.
+    check_loading<n>(concat([before, List.filled(n, byte | 0x80), after]))
+  }
+}
+
+test "at every width, damaged input is read or refused as the format says" (seed: u32, byte: u8) {
+  check_damage<1>(seed, byte)
+  check_damage<2>(seed, byte)
+  check_damage<3>(seed, byte)
+  check_damage<4>(seed, byte)
+  check_damage<5>(seed, byte)
+  check_damage<6>(seed, byte)
+  check_damage<7>(seed, byte)
+  check_damage<8>(seed, byte)
+}
+
 test "get agrees with the plain list at every position" (seed: u32) {
   values = model.sample(seed, 2, 100, 8).map(code => u16(code))
   packed = pack(values)

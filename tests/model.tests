@@ -1,5 +1,4 @@
-// A slow, plain account of the format's sizes, and a source of inputs. It calls none of the
-// package's code.
+// A slow, plain account of the format, and a source of inputs. It calls none of the package's code.
 
 import random
 
@@ -58,6 +57,51 @@ pub fn signed_step(code: u64, next: u64, width: Int) -> i128 {
   modulus = i128(1) << (8 * width)
   rise = (i128(next) - i128(code) + modulus) % modulus
   if rise >= modulus / 2 { rise - modulus } else { rise }
+}
+
+// The codes that saved bytes stand for, by README.md's account, or none if they're to be refused.
+pub fn decode(bytes: [u8], width: Int, limit: Int) -> List<u64>? {
+  modulus = i128(1) << (8 * width)
+  var at = 0, codes = List<u64>()
+  if (try read_code(bytes, edit at, 1)) != width { return none }
+  size = try read_varint(bytes, edit at)
+  if size > limit { return none }
+
+  while at < bytes.size {
+    header = try read_varint(bytes, edit at)
+    (count, kind) = (header / 4 + 1, header % 4)
+    if kind == 3 or codes.size + count > size { return none }
+    if kind == 2 {
+      for _ in 0..Int(count) { codes.push(u64(try read_code(bytes, edit at, width))) }
+    } else {
+      first = try read_code(bytes, edit at, width)
+      zigzag = if kind == 0 { i128(0) } else { try read_varint(bytes, edit at) }
+      if zigzag >= modulus { return none }
+      step = if zigzag % 2 == 0 { zigzag / 2 } else { modulus - (zigzag + 1) / 2 }
+      for i in 0..Int(count) { codes.push(u64((first + step * i) % modulus)) }
+    }
+  }
+
+  if codes.size == size { codes } else { none }
+}
+
+fn read_code(bytes: [u8], edit at: Int, width: Int) -> i128? {
+  var code = i128(0)
+  for byte in reverse (try bytes.slice(at, at + width)) { code = code * 256 + byte }
+  at += width
+  code
+}
+
+// A varint has up to ten bytes.
+fn read_varint(bytes: [u8], edit at: Int) -> i128? {
+  var number = i128(0)
+  for place in 0..10 {
+    byte = try read_code(bytes, edit at, 1)
+    number += (byte % 128) << (7 * place)
+    if byte < 128 { return number }
+  }
+
+  none
 }
 
 // Codes that hold still, climb, fall and turn noisy, in spells of up to `longest`.
