@@ -89,6 +89,9 @@ The claims are in runpack.stet, and those about several calls are in proved.stet
   then changes nothing.
 - **The limit holds.** Whatever bytes `from_bytes` accepts, neither `unpack` nor a reader then
   produces more than `max_values` values.
+- **No run is expanded.** Loading or refusing input, `get`, a reader's `next` and `skip`, `count`,
+  `slice`, `join` and `append` each take at most about 1,000 steps for each saved byte that they're
+  given, however many values those stand for. A step is roughly one turn of a loop.
 - **No call panics or runs forever,** on any input.
 
 Where the proofs stop:
@@ -98,6 +101,8 @@ Where the proofs stop:
 - `count` looks for a value's code. It agrees with what's read if `from_code` refuses every code
   that `to_code` never gives, which is proved for the built-in types. If yours reads such codes as
   a stand-in, such as `:other`, `count` misses those in bytes that another type or program wrote.
+- The limit on steps leaves out your own `to_code` and `from_code`. So for `from_bytes`, `get`, `next`
+  and `count`, it's proved of the work on codes at every width, and of the whole call for u64.
 - Memory can still run out. `unpack` needs room for every value, so choose a limit that you can hold.
 - They show that this version reads what it writes. That the format stays the same is only tested.
 
@@ -108,11 +113,10 @@ some seconds. `stet add` still counts a `panic`, and a few guards and loops, whi
 - The exact saved bytes of each kind of stretch, and of each built-in type.
 - Input that's cut short, has bytes left over or has another width is refused, and what the
   failures' messages say.
-- Loading, `get`, skipping, counting, slicing and joining leave a run of 2^50 values unexpanded.
 - A join merges the stretches that meet, and is no larger than the two apart. A slice is no larger
   than the whole.
 - The times above, which test/large.stet prints for millions of values. No test fails on them, and
   the memory figures were measured by hand.
 
 The tests also compare each call with a plain list, and a fresh encoding's size with a separate,
-quadratic search, in case a claim says the wrong thing.
+quadratic search, and try runs of 2^50 values, in case a claim says the wrong thing.
