@@ -145,13 +145,6 @@ proof fn loads_stored_code(stored: [u8], count: Int, width: Width, i: Int) {
   }
 }
 
-proof fn varint_reads_back(bytes: [u8], at: Int, number: u64) {
-  require appears_at(bytes, leb128.encoding(Int(number)), at)
-
-  claim leb128.end(bytes[at..], 0) == leb128.encoding(Int(number)).size
-  claim leb128.first(bytes[at..]) == number
-}
-
 // Wherever a stretch's bytes are, `read` finds that stretch, and stops at their end.
 pub proof fn reads_back(bytes: [u8], offset: Size, saved: Sketch) {
   require bytes.size <= 1 << 48, appears_at(bytes, saved.bytes(), offset)
@@ -164,11 +157,6 @@ pub proof fn reads_back(bytes: [u8], offset: Size, saved: Sketch) {
   header = saved_header(saved.kind(), saved.count)
   at = offset + header.size
   if saved.run is some(run) {
-    if run.step != 0 {
-      zigzag = to_zigzag(run.step, width)
-      varint_reads_back(bytes, at + width, zigzag)
-    }
-
     prove bytes[at..at + width][..width] == saved_code(run.first, width)
     loads_word(bytes[at..at + width], width)
     code_reads_back(run.first, width)
