@@ -6,8 +6,16 @@
 - **How wide is "fixed-width"?** It's taken to be 1 to 8 whole bytes. A flag in a literal stretch
   takes a byte, and a value of over 64 bits has to be split, or replaced by its number in a table.
 - **Is a slice or a join "fresh"?** It's taken not to be, since dividing it again would mean
-  expanding it. It's exact, but may be larger than the same values packed afresh.
-- **What does the limit count?** Values, and not bytes of memory.
+  expanding it. It's exact, but may be far larger than the same values packed afresh. Two noisy u32s
+  and a million equal ones take 21 bytes fresh, and 4 MB if they're appended one at a time. A join
+  could divide the values near its seam again, which would slow each append.
+- **What does the limit count?** Values, and not bytes of memory. Under a limit that's more than
+  memory holds, 20 bytes can make `unpack` stop the program. `unpack` could take a limit of its own.
+- **What if a user's `from_code` accepts a code that no value has?** It's trusted not to. If it reads
+  such a code as a stand-in, `count` misses it. Each read could check the code with `to_code`, but a
+  mapping that rounds might then fail on its own saved data.
+- **Should all damage be noticed?** It's taken that it needn't. There's no checksum, which would add
+  bytes to every encoding, so a changed byte can load as other values.
 
 ## Rules that must always hold
 1. I get back exactly the values that I packed, also after saving and loading them.

@@ -54,9 +54,12 @@ demo/main.stet is a whole program that does this.
 | `join(other)` | Both sequences, packed. Fails beyond 2^56 values. | the bytes of both |
 | `append(other)` | The same, in place. | the other's bytes |
 
-A slice or a join keeps the stretches that it was given, and a join merges the two that meet if it
-can. The result may be larger than `pack(it.unpack())`. A code that `from_code` refuses is reported
-when that value is read, and not when it's loaded.
+A slice or a join keeps the stretches that it was given, and a join merges the two that meet if both
+are literals or one carries on the other's run. The result may be far larger than
+`pack(it.unpack())`, so append values in batches. Once a sequence ends in a literal of two or more
+values, each that's packed and appended alone goes into that literal, even if they're all the same.
+
+A code that `from_code` refuses is reported when that value is read, and not when it's loaded.
 
 `pack` takes about 20 ns a value, and while it runs needs 16 bytes a value and as much for each
 stretch, besides its result. A packed sequence needs its saved size, and a byte for each stretch.
@@ -101,9 +104,11 @@ Where the proofs stop:
 - `count` looks for a value's code. It agrees with what's read if `from_code` refuses every code
   that `to_code` never gives, which is proved for the built-in types. If yours reads such codes as
   a stand-in, such as `:other`, `count` misses those in bytes that another type or program wrote.
-- The limit on steps leaves out your own `to_code` and `from_code`. So for `from_bytes`, `get`, `next`
-  and `count`, it's proved of the work on codes at every width, and of the whole call for u64.
+- The limit on steps leaves out your own `to_code` and `from_code`. So for `from_bytes`, `get`,
+  `next` and `count`, it's proved of the work on codes at every width, and of the whole call for u64.
 - Memory can still run out. `unpack` needs room for every value, so choose a limit that you can hold.
+- `max_values` and `skip`'s count are Sizes, from 0 to `max_size`. An Int outside that range panics
+  in your own code, as it's passed, so check one that comes from input with `Size.of`.
 - They show that this version reads what it writes. That the format stays the same is only tested.
 
 The package says `must not panic`, so `stet add` and your first release prove that again, which takes
@@ -113,10 +118,11 @@ some seconds. `stet add` still counts a `panic`, and a few guards and loops, whi
 - The exact saved bytes of each kind of stretch, and of each built-in type.
 - Input that's cut short, has bytes left over or has another width is refused, and what the
   failures' messages say.
-- A join merges the stretches that meet, and is no larger than the two apart. A slice is no larger
-  than the whole.
-- The times above, which test/large.stet prints for millions of values. No test fails on them, and
-  the memory figures were measured by hand.
+- Which other damaged bytes are refused, and what the rest stand for, against a separate decoder.
+- A join merges the stretches that meet, as above, and is no larger than the two apart. A slice is
+  no larger than the whole.
+- The times above, where they say more than the limit on steps does. test/large.stet prints them for
+  millions of values. No test fails on them, and the memory figures were measured by hand.
 
 The tests also compare each call with a plain list, and a fresh encoding's size with a separate,
 quadratic search, and try runs of 2^50 values, in case a claim says the wrong thing.

@@ -259,7 +259,8 @@ pub fn Encoding.slice(self, start: Size, end: Size) -> Encoding {
   sliced
 }
 
-// Adds the other's codes at the end. The two stretches that meet become one if they can.
+// Adds the other's codes at the end. The two stretches that meet become one if both are literals,
+// or one carries on the other's run.
 pub fn Encoding.append(edit self, other: Encoding) {
   require other.width == @width, @size + other.size <= max_count
 
