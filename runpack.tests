@@ -393,6 +393,40 @@ test "no call expands a long run of either kind that lies between other stretche
   expect (copy reader).list() == noise(4)
 }
 
+// If any of these calls stepped through the run, the test would reach its time limit.
+fn check_long_run<n>(first: u64, step: u64) {
+  mask = u64.max_value() >> (64 - 8 * n)
+  length = 1 << 50
+  bytes = model.saved_run(n, length, first & mask, step & mask)
+  run = from_bytes<Raw<n>>(bytes, length)
+  expect from_bytes<Raw<n>>(bytes, length - 1) fails :over_limit(_)
+
+  // The run comes back to its first code after each 2^period_bits values.
+  period_bits = max(8 * n - step.trailing_zeros(), 0)
+  expect run.count(Raw<n> { code: first & mask }) == 1 << max(50 - period_bits, 0)
+
+  last = Raw<n> { code: (first +% step *% u64(length - 1)) & mask }
+  joined = (run.slice(1, length) else panic("the range is inside")).join(run)
+  expect joined.get(length - 2) == last
+
+  var reader = joined.reader()
+  expect reader.next() == Raw<n> { code: (first +% step) & mask }
+  reader.skip(2 * length - 3)
+  expect reader.next() == last and reader.next() is none
+}
+
+test "at every width, no call expands a long run, whatever its step" (first: u64, any_step: u64) {
+  step = each(u64(0), any_step, 0 -% any_step)
+  check_long_run<1>(first, step)
+  check_long_run<2>(first, step)
+  check_long_run<3>(first, step)
+  check_long_run<4>(first, step)
+  check_long_run<5>(first, step)
+  check_long_run<6>(first, step)
+  check_long_run<7>(first, step)
+  check_long_run<8>(first, step)
+}
+
 type Edit = append(u32) | prepend(u32) | append_few(List<Status>) | trim(u8, u8) | double | reload
 
 test "any series of slices, joins and reloads agrees with a plain list" (edits: List<Edit>) {

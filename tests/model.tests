@@ -1,5 +1,6 @@
 // A slow, plain account of the format, and a source of inputs. It calls none of the package's code.
 
+import leb128
 import random
 
 // The fewest bytes that any division of the codes takes. It tries every kind of stretch, from every
@@ -102,6 +103,19 @@ fn read_varint(bytes: [u8], edit at: Int) -> i128? {
   }
 
   none
+}
+
+// The saved bytes of a sequence that's one run, which may be far too long to pack.
+pub fn saved_run(width: Int, count: Int, first: u64, step: u64) -> List<u8> {
+  var bytes: List<u8> = [u8(width)]
+  leb128.put(edit bytes, u64(count))
+  leb128.put(edit bytes, u64((count - 1) * 4 + Int(step != 0)))
+  bytes.extend(first.le_bytes()[..width])
+  if step != 0 {
+    leb128.put_zigzag(edit bytes, Int(signed_step(0, step, width)))
+  }
+
+  bytes
 }
 
 // Codes that hold still, climb, fall and turn noisy, in spells of up to `longest`.
