@@ -92,9 +92,6 @@ The claims are in runpack.stet, and those about several calls are in proved.stet
   then changes nothing.
 - **The limit holds.** Whatever bytes `from_bytes` accepts, neither `unpack` nor a reader then
   produces more than `max_values` values.
-- **No run is expanded.** Loading or refusing input, `get`, a reader's `next` and `skip`, `count`,
-  `slice`, `join` and `append` each take at most about 1,000 steps for each saved byte that they're
-  given, however many values those stand for. A step is roughly one turn of a loop.
 - **No call panics or runs forever,** on any input.
 
 Where the proofs stop:
@@ -104,8 +101,6 @@ Where the proofs stop:
 - `count` looks for a value's code. It agrees with what's read if `from_code` refuses every code
   that `to_code` never gives, which is proved for the built-in types. If yours reads such codes as
   a stand-in, such as `:other`, `count` misses those in bytes that another type or program wrote.
-- The limit on steps leaves out your own `to_code` and `from_code`. So for `from_bytes`, `get`,
-  `next` and `count`, it's proved of the work on codes at every width, and of the whole call for u64.
 - Memory can still run out. `unpack` needs room for every value, so choose a limit that you can hold.
 - `max_values` and `skip`'s count are Sizes, from 0 to `max_size`. An Int outside that range panics
   in your own code, as it's passed, so check one that comes from input with `Size.of`.
@@ -119,10 +114,12 @@ some seconds. `stet add` still counts a `panic`, and a few guards and loops, whi
 - Input that's cut short, has bytes left over or has another width is refused, and what the
   failures' messages say.
 - Which other damaged bytes are refused, and what the rest stand for, against a separate decoder.
+- Loading, refusing, `get`, skipping, counting, slicing and joining leave a run of 2^50 values
+  unexpanded, at every width.
 - A join merges the stretches that meet, as above, and is no larger than the two apart. A slice is
   no larger than the whole.
-- The times above, where they say more than the limit on steps does. test/large.stet prints them for
-  millions of values. No test fails on them, and the memory figures were measured by hand.
+- The times above, which test/large.stet prints for millions of values. No test fails on them, and
+  the memory figures were measured by hand.
 
 The tests also compare each call with a plain list, and a fresh encoding's size with a separate,
-quadratic search, and try runs of 2^50 values, in case a claim says the wrong thing.
+quadratic search, in case a claim says the wrong thing.

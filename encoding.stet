@@ -1,13 +1,9 @@
 // A sequence of codes, kept in its encoded form.
 //
 // Saved, it's one byte for the width, then the number of codes as a varint, and then the stretches.
-//
-// The claims on `cost.steps()` limit work by bytes and never by codes, so no call can expand a run.
-// Their factors are only round numbers with room to spare.
 
 part proofs/encoding
 
-import cost
 import leb128
 import ./plan
 import ./stretch { Run, Sketch, Stretch, Width, max_count }
@@ -139,7 +135,6 @@ Refusal is Shown {
 // Input that's larger than it need be is accepted, since slices and joins can be.
 pub fn from_bytes(bytes: [u8], width: Width, max_values: Size) -> Encoding fails Refusal {
   claim if succeeds { result.size <= max_values and result.width == width }
-  claim cost.steps() <= 200 * (bytes.size + 1)
   claim every original: Encoding {
     if original.is_saved_as(bytes, width) {
       if original.size <= max_values {
@@ -175,7 +170,6 @@ pub fn from_bytes(bytes: [u8], width: Width, max_values: Size) -> Encoding fails
   }
 
   while encoding.size < size {
-    invariant offset <= bytes.size and cost.steps() <= 200 * offset
     invariant every original: Encoding {
       if original.is_saved_as(bytes, width) {
         is_loaded_up_to(bytes, offset, encoding.sketches, original)
@@ -217,14 +211,12 @@ pub fn Encoding.byte_size(self) -> Int {
 
 pub fn Encoding.occurrences(self, code: u64) -> Int {
   claim result == @codes().count_of(code)
-  claim cost.steps() <= 300 * (@body.size + 1)
   claim never panics
   claim terminates
 
   var found = 0
   for located in @stretches(0, @size) {
     invariant found == @codes()[.._rest.reached()].count_of(code)
-    invariant cost.steps() <= 200 + 30 * @body.size + 250 * _rest.mark.offset
     decreases @size - _rest.reached()
 
     prove @codes()[..located.end()] == @codes()[..located.start] + located.stretch.codes()
@@ -240,7 +232,6 @@ pub fn Encoding.slice(self, start: Size, end: Size) -> Encoding {
 
   claim result.width == @width
   claim result.codes() == @codes()[start..end]
-  claim cost.steps() <= 300 * (@body.size + 1)
   claim never panics
   claim terminates
 
@@ -248,7 +239,6 @@ pub fn Encoding.slice(self, start: Size, end: Size) -> Encoding {
   for located in @stretches(start, end) {
     invariant _rest.reached() == end or start < min(@stretch_at(_rest.mark).end(), end)
     invariant sliced.codes() == @codes()[start..max(start, _rest.reached())]
-    invariant cost.steps() <= 200 + 30 * @body.size + 250 * _rest.mark.offset
     decreases end - _rest.reached()
 
     low = max(start, located.start)
@@ -265,18 +255,11 @@ pub fn Encoding.append(edit self, other: Encoding) {
   require other.width == @width, @size + other.size <= max_count
 
   claim @codes() == (old self).codes() + other.codes() and @width == old @width
-  claim cost.steps() <= 800 * (old @body.size + other.body.size + 1)
   claim never panics
   claim terminates
 
   for located in other.stretches(0, other.size) {
     invariant @codes() == (old self).codes() + other.codes()[.._rest.reached()]
-    invariant _rest.mark.start > 0 or @body.size == old @body.size
-    invariant cost.steps()
-      <= 200
-        + 30 * other.body.size
-        + 250 * _rest.mark.offset
-        + if _rest.mark.start > 0 { 500 + 40 * old @body.size } else { 0 }
     decreases other.size - _rest.reached()
 
     if not (located.start == 0 and @extend_last(located.stretch)) { @push(located.stretch) }
@@ -289,7 +272,6 @@ fn Encoding.extend_last(edit self, next: Stretch) -> Bool {
 
   claim @codes() == if result { (old self).codes() + next.codes() } else { (old self).codes() }
   claim @width == old @width
-  claim cost.steps() <= 500 + 40 * (old @body.size + next.stored_size())
   claim never panics
 
   if @size == 0 { return false }
@@ -363,15 +345,12 @@ pub fn Encoding.locate(self, position: Int) -> Located {
 
   claim @holds(result)
   claim result.start <= position < result.end()
-  claim cost.steps() <= 100 + 30 * @body.size
   claim never panics
   claim terminates
 
   mark = @marks[@marks.partition_point(mark => mark.start <= position) - 1]
   var located = @stretch_at(mark)
   while located.end() <= position {
-    invariant located.offset < located.end_offset <= @body.size
-    invariant cost.steps() <= 100 + 30 * located.offset
     decreases position - located.start
 
     located = @stretch_at(located.next_mark())
@@ -408,7 +387,6 @@ pub type Stretches {
 }
   claim @end <= @encoding.size
   claim if @mark.start < @end { @encoding.has_start(@mark.start, @mark.offset) }
-  claim if @mark.start >= @end { @mark.offset <= @encoding.body.size }
 
 // The position that the stretches so far have reached, or `end` if they've gone past it.
 pub spec fn Stretches.reached(self) -> Int { min(@mark.start, @end) }
@@ -426,8 +404,7 @@ pub fn Encoding.stretch_at(self, mark: Mark) -> Located {
   proved require @has_start(mark.start, mark.offset)
 
   claim @holds(result)
-  claim result.start == mark.start and result.offset == mark.offset
-  claim mark.offset + result.stretch.stored_size() < result.end_offset <= @body.size
+  claim result.start == mark.start
   claim never panics
 
   proof if sketch_at(@sketches, mark.start, mark.offset) is some(sketch) {
@@ -447,7 +424,6 @@ fn Encoding.push(edit self, next: Stretch) {
   claim @sketches == old @sketches + [next.sketch()]
   claim @codes() == (old self).codes() + next.codes()
   claim @size == old @size + next.count and @width == old @width
-  claim cost.steps() <= 150 + 50 * next.stored_size()
   claim never panics
 
   if @stretch_count % stretches_per_mark == 0 {

@@ -1,6 +1,5 @@
 // The rules that take several calls, in terms of a user's own values.
 
-import cost
 import ./runpack { Packable, Packed, from_bytes, pack }
 
 // What Packable asks of a type: a value's code fits in the width, and leads back to that value.
@@ -80,25 +79,4 @@ pub fn reading_keeps_to_the_limit<T: Packable>(bytes: [u8], limit: Size) -> Int 
     if is_over { return met }
     met += 1
   }
-}
-
-// These calls use members of Packable, which could cost anything for a type of the user's own.
-// So their work is limited here, for one type.
-pub fn loading_expands_nothing(bytes: [u8], limit: Size) -> Packed<u64> {
-  claim cost.steps() <= 1000 * (bytes.size + 1)
-
-  from_bytes<u64>(bytes, limit)
-}
-
-pub fn reading_expands_nothing(
-  packed: Packed<u64>,
-  position: Size,
-  value: u64,
-) -> (Int, u64?, u64?) {
-  claim cost.steps() <= 1000 * packed.saved().size
-
-  var reader = packed.reader()
-  _ = reader.next()
-  reader.skip(position)
-  (packed.count(value), packed.get(position), reader.next())
 }

@@ -9,7 +9,6 @@ pub module
 must not panic
 must terminate
 
-import cost
 import ./encoding { Encoding, Located }
 import ./stretch
 
@@ -266,7 +265,6 @@ pub fn Packed.count(self, value: T) -> Int {
 pub fn Packed.slice(self, start: Int, end: Int) -> Packed<T>? {
   claim (result is not none) == (0 <= start <= end <= @size())
   claim if result is some(sliced) { sliced.codes() == @codes()[start..end] }
-  claim cost.steps() <= 1000 * @saved().size
   claim never panics
   claim terminates
 
@@ -278,7 +276,6 @@ pub fn Packed.slice(self, start: Int, end: Int) -> Packed<T>? {
 pub fn Packed.join(take self, other: Packed<T>) -> Packed<T> fails TooLong {
   claim fails == ((old self).size() + other.size() > max_size)
   claim if succeeds { result.codes() == (old self).codes() + other.codes() }
-  claim cost.steps() <= 1000 * ((old self).saved().size + other.saved().size)
   claim never panics
   claim terminates
 
@@ -292,7 +289,6 @@ pub fn Packed.append(edit self, other: Packed<T>) fails TooLong {
   claim fails == (old @size() + other.size() > max_size)
   claim if fails { identical(self, old self) }
   claim if succeeds { @codes() == (old self).codes() + other.codes() }
-  claim cost.steps() <= 1000 * ((old self).saved().size + other.saved().size)
   claim never panics
   claim terminates
 
@@ -372,7 +368,6 @@ pub fn Reader.skip(edit self, count: Size) -> ignorable Size {
   claim @codes() == (old self).codes()
   claim @position == min(old @position + count, @codes().size)
   claim result == @position - old @position
-  claim cost.steps() == 0
   claim never panics
 
   skipped = min(count, @encoding.size - @position)

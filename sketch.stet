@@ -20,11 +20,6 @@ pub spec fn Stretch.sketch(self) -> Sketch {
 
 pub spec fn Stretch.codes(self) -> List<u64> { @sketch().codes() }
 
-// The bytes of a literal's codes. Only these make one stretch more work than another.
-pub spec fn Stretch.stored_size(self) -> Int {
-  if @content is :literal(stored) { stored.size } else { 0 }
-}
-
 pub spec fn Sketch.codes(self) -> List<u64> {
   opaque
 

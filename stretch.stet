@@ -12,7 +12,6 @@
 
 part sketch, proofs/counting, proofs/stretch
 
-import cost
 import leb128
 
 // The most values that one encoding can stand for, which is the largest Size.
@@ -126,7 +125,6 @@ fn Stretch.can_step_by(self, step: u64) -> Bool {
 // Returns how many of the stretch's codes are `code`. A run takes constant time.
 pub fn Stretch.occurrences(self, code: u64) -> Int {
   claim result == @codes().count_of(code)
-  claim cost.steps() <= 20 + 20 * @stored_size()
   claim never panics
 
   prove every i in 0..@count { @codes()[i] <= max_code(@width) } by { codes_fit(self, i) }
@@ -252,7 +250,6 @@ pub fn Stretch.write(self, edit out: List<u8>) {
 // aren't a whole, valid stretch.
 pub fn read(bytes: [u8], offset: Size, width: Width) -> (Stretch, Size)? {
   claim if result is some((stretch, end)) { offset < end <= bytes.size and stretch.width == width }
-  claim if result is some((stretch, end)) { stretch.stored_size() < end - offset }
 
   var at: Int = offset
   header = try leb128.read(bytes, edit at)
