@@ -1,21 +1,7 @@
 # Notes
 
 ## Open questions about the spec
-- **Smallest under which costs?** The spec gives no byte format. "Smallest" is taken to mean the
-  fewest bytes in this package's own format, over every way to divide the values into stretches.
-- **How wide is "fixed-width"?** It's taken to be 1 to 8 whole bytes. A flag in a literal stretch
-  takes a byte, and a value of over 64 bits has to be split, or replaced by its number in a table.
-- **Is a slice or a join "fresh"?** It's taken not to be, since dividing it again would mean
-  expanding it. It's exact, but may be far larger than the same values packed afresh. Two noisy u32s
-  and a million equal ones take 21 bytes fresh, and 4 MB if they're appended one at a time. A join
-  could divide the values near its seam again, which would slow each append.
-- **What does the limit count?** Values, and not bytes of memory. Under a limit that's more than
-  memory holds, 20 bytes can make `unpack` stop the program. `unpack` could take a limit of its own.
-- **What if a user's `from_code` accepts a code that no value has?** It's trusted not to. If it reads
-  such a code as a stand-in, `count` misses it. Each read could check the code with `to_code`, but a
-  mapping that rounds might then fail on its own saved data.
-- **Should all damage be noticed?** It's taken that it needn't. There's no checksum, which would add
-  bytes to every encoding, so a changed byte can load as other values.
+None.
 
 ## Rules that must always hold
 1. I get back exactly the values that I packed, also after saving and loading them.
@@ -24,8 +10,18 @@
 4. None of those four expands a run, so a run of a trillion values costs no more than one of ten.
 5. Input that stands for more values than my limit is refused before any value is produced.
 6. Damaged or hostile bytes never crash or hang my program.
+7. A writer's result holds exactly what it accepted, in order, and compacting changes no value.
+8. No division into repeats, steps and literals is smaller than a writer's result or a compacted
+   sequence.
+9. Neither writing nor compacting expands a run.
 
 ## Other rules
+- Smallest is by this package's own format. Between divisions of equal size, either will do.
+- Widths are 1 to 8 whole bytes.
+- Slices, joins and appends are exact, but needn't be smallest.
+- The limit counts values, and is given only on loading.
+- A user's mapping is trusted.
+- There's no checksum.
 - Two values are the same if their codes are, so `count` tells 0.0 from -0.0, and can count a NaN.
 - Every NaN is packed with the same code, since Stet has only one. Any other NaN pattern in loaded
   bytes is an unknown code. To read those, load them as u32 or u64.
@@ -34,3 +30,11 @@
 - Loading accepts input that's larger than it need be, such as padded varints, and refuses bytes
   after the last stretch.
 - Saved bytes record the width but not the type, so they load as any type of that width.
+- A writer refuses a negative count, a given value whose code is too wide, and anything that would
+  take it past 2^56 values. A refused call adds nothing, and a count of zero is never refused.
+- A call with several of those faults is refused for its count or its length, and not for its code,
+  whose position might lie beyond 2^56. Of a list's wide codes, the first is reported.
+- A writer's step is added to the code, and wraps at the width. A code that stands for nothing,
+  whether a step reached it or a packed sequence held it, is kept, and is reported when it's read.
+- Taking a result leaves the writer as it was, and later writing doesn't change that result.
+- A writer's memory, and the time to take a result, grow with that result's saved size.
