@@ -61,63 +61,8 @@ pub fn cheapest_division(codes: [u64], width: Width) -> List<Piece> {
 
   // The last piece of the cheapest division of each prefix: its count, negated if it's a literal.
   var last_pieces = List.filled(codes.size, 0)
-  var literals = Starts {}, runs = Starts {}
-  var step = u64(0), payload_size: Int = width
-
-  // The sizes of the cheapest divisions of codes[..at] and codes[..at - 1].
-  var size = 0, earlier_size = 0
-  spec var run_start = 0
-
-  for at, code in codes {
-    invariant size == least(codes, width, at)
-      and (at == 0 or earlier_size == least(codes, width, at - 1))
-    invariant payload_size == run_payload_size(step, width)
-      and step == step_to(codes, width, at - 1)
-    invariant tracks(literals.kept, codes, width, width, 0, at)
-    invariant 0 <= run_start <= max(at - 1, 0) and steps_agree_from(codes, width, run_start, at)
-
-    // The current run can start anywhere from run_start on.
-    invariant tracks(runs.kept, codes, width, 0, run_start, at - 1)
-
-    // Each entry so far ends a cheapest division of its prefix.
-    invariant every i in 0..at { is_best_last(codes, width, last_pieces[i], i + 1) }
-    invariant every i in 0..at { last_pieces[i] != 1 }
-
-    end = at + 1
-
-    // Taking off the bytes of the codes before each start makes the starts comparable.
-    literals.add(at, size - at * width)
-    literal = literals.cheapest(end)
-    var best_size = literal.cost + end * width, last_piece = literal.at - end
-    proof finds_best(literals.kept, codes, width, width, 0, end, end, literal)
-
-    if at > 0 {
-      // Any two codes are a run. It can start further back only if the step hasn't changed.
-      next_step = step_between(codes[at - 1], code, width)
-      if next_step != step {
-        runs.clear()
-        spec run_start = at - 1
-        step = next_step
-        payload_size = run_payload_size(step, width)
-      }
-
-      spec earlier_runs = runs.kept
-      runs.add(at - 1, earlier_size)
-      proof add_keeps_track(earlier_runs, runs.kept, codes, width, 0, run_start, at - 1)
-      run = runs.cheapest(end)
-      proof finds_best(runs.kept, codes, width, 0, run_start, at, end, run)
-
-      if run.cost + payload_size <= best_size {
-        best_size = run.cost + payload_size
-        last_piece = end - run.at
-      }
-    }
-
-    proof is_least(codes, width, last_piece, end, best_size)
-    last_pieces[at] = last_piece
-    earlier_size = size
-    size = best_size
-  }
+  var search = Search { width }
+  for at, code in codes { last_pieces[at] = search.add(code) }
 
   pieces = trace_back(last_pieces)
   proof traced_is_least(codes, width, last_pieces, codes.size)
@@ -144,6 +89,61 @@ fn trace_back(last_pieces: [Int]) -> List<Piece> {
   pieces
 }
 
+// What the search has to remember of the codes so far, which is the same however many there are.
+type Search {
+  width: Width,
+  at: Size = 0,
+  last_code: u64 = 0,
+
+  // The sizes of the cheapest divisions of the first `at` codes, and of all but the last of those.
+  size: Int = 0,
+  earlier_size: Int = 0,
+  literals: Starts = Starts {},
+
+  // The run that the last two codes are in: its step, its bytes after the header, and its best
+  // start. That's its first code, or its second if the stretch before can take the first for free.
+  // Any later start costs at least as much more as it could save on the header.
+  step: u64 = 0,
+  payload_size: Int = 0,
+  run: Start = Start { at: 0, cost: 0 },
+}
+
+// Takes the next code, and returns the last piece of the cheapest division that ends with it: its
+// count, negated if it's a literal.
+inline fn Search.add(edit self, code: u64) -> Int {
+  at = @at
+  end = at + 1
+
+  // Taking off the bytes of the codes before each start makes the starts comparable.
+  @literals.add(at, @size - at * @width)
+  literal = @literals.cheapest(end)
+  var best_size = literal.cost + end * @width, last_piece = literal.at - end
+
+  if at > 0 {
+    // Any two codes are a run. It can start further back only if the step hasn't changed.
+    step = step_between(@last_code, code, @width)
+    if at == 1 or step != @step {
+      @step = step
+      @payload_size = run_payload_size(step, @width)
+      @run = Start { at: at - 1, cost: @earlier_size }
+    } else if @earlier_size == @run.cost {
+      @run.at = at - 1
+    }
+
+    run_size = @run.cost + header_size(end - @run.at) + @payload_size
+    if run_size <= best_size {
+      best_size = run_size
+      last_piece = end - @run.at
+    }
+  }
+
+  @at = end
+  @last_code = code
+  @earlier_size = @size
+  @size = best_size
+  last_piece
+}
+
 // A place where a stretch could start, and the cost of starting there, apart from the header.
 data Start { at: Size, cost: Int }
 
@@ -157,8 +157,6 @@ type Starts { kept: List<Start> = [] }
   claim every j in 0..@kept.size {
     every i in 0..j { @kept[i].cost < @kept[j].cost }
   }
-
-fn Starts.clear(edit self) { @kept.clear() }
 
 fn Starts.add(edit self, at: Size, cost: Int) {
   claim is_added(old @kept, @kept, at, cost)
