@@ -115,6 +115,39 @@ pub fn encode(codes: [u64], width: Width) -> Encoding {
   encoding
 }
 
+// Returns the smallest encoding of the same codes. It reads a run's first two codes and a literal's
+// every code, so its time depends only on the saved sizes.
+pub fn Encoding.compacted(self) -> Encoding {
+  width = @width
+  var compacted = Encoding { width }, literal = List<u8>()
+  if @size == 0 { return compacted }
+
+  var planner = plan.Planner.new(width)
+  for located in @stretches(0, @size) { planner.add(located.stretch) }
+
+  var located = @locate(0)
+  for piece in planner.cheapest_division() {
+    (start, count) = (compacted.size, piece.count)
+    if piece.is_run {
+      located = @locate_from(located, start)
+      first = located.code_at(start)
+      located = @locate_from(located, start + 1)
+      step = stretch.step_between(first, located.code_at(start + 1), width)
+      compacted.push(Stretch { width, count, content: :run(Run { first, step }) })
+    } else {
+      literal.clear()
+      for position in start..start + count {
+        located = @locate_from(located, position)
+        stretch.put_code(edit literal, located.code_at(position), width)
+      }
+
+      compacted.push(Stretch { width, count, content: :literal(literal) })
+    }
+  }
+
+  compacted
+}
+
 pub data WrongWidth { found: u8, expected: Width }
 pub data OverLimit { size: Size, max_values: Size }
 
@@ -349,7 +382,12 @@ pub fn Encoding.locate(self, position: Int) -> Located {
   claim terminates
 
   mark = @marks[@marks.partition_point(mark => mark.start <= position) - 1]
-  var located = @stretch_at(mark)
+  @locate_from(@stretch_at(mark), position)
+}
+
+// The same, by going forward from a stretch that starts no later.
+inline fn Encoding.locate_from(self, earlier: Located, position: Int) -> Located {
+  var located = earlier
   while located.end() <= position {
     decreases position - located.start
 

@@ -2,11 +2,13 @@
 //
 // The cheapest division of a prefix is the cheapest division of a shorter prefix, and then one more
 // stretch. Trying every start for that stretch would take quadratic time, but only a handful of
-// starts can ever win (see Starts), so this takes linear time.
+// starts can ever win (see Starts and Search), so this takes linear time.
 
 part proofs/plan
 
-import ./stretch { Count, Width, header_bytes, header_size, run_payload_size, step_between }
+import ./stretch {
+  Count, Stretch, Width, header_bytes, header_size, run_payload_size, step_between,
+}
 
 // The next `count` codes, which are to be written as a run or else as a literal.
 pub data Piece { count: Count, is_run: Bool }
@@ -89,6 +91,52 @@ fn trace_back(last_pieces: [Int]) -> List<Piece> {
   pieces
 }
 
+// Finds the same division for codes that come in stretches, without expanding their runs.
+//
+// It can't note a last piece for each prefix, so it notes only where that piece's start or kind
+// changes. A plain list keeps its table, which is half the size when that's at every code.
+pub type Planner { search: Search, turns: List<Turn> = [] }
+
+// The cheapest divisions of the first `end` codes, and of more up to the next turn, all end in a
+// piece that has the same start and kind. `last` is that piece at `end`, as `Search.add` gives it.
+data Turn { end: Size, last: Int }
+
+fn Turn.piece_to(self, end: Int) -> Int {
+  if @last > 0 { @last + (end - @end) } else { @last - (end - @end) }
+}
+
+pub fn Planner.new(width: Width) -> Planner { Planner { search: Search { width } } }
+
+// A run takes constant time, since it's the best last piece by its sixth code.
+pub fn Planner.add(edit self, next: Stretch) {
+  for index in 0..next.count {
+    last = @search.add(next.code_at(index))
+    if not (@turns.last() is some(turn) and turn.piece_to(@search.at) == last) {
+      @turns.push(Turn { end: @search.at, last })
+    }
+
+    // From its third code on, the search has this run's step and has settled where to start it.
+    if next.content is :run(_) and last > 0 and 2 <= index < next.count - 1 {
+      @search.pass_over(next.count - 1 - index, next.code_at(next.count - 1))
+      return
+    }
+  }
+}
+
+pub fn Planner.cheapest_division(self) -> List<Piece> {
+  var pieces = List<Piece>(), end: Int = @search.at
+  for turn in reverse @turns {
+    if turn.end <= end {
+      piece = Piece { count: turn.piece_to(end).abs(), is_run: turn.last > 0 }
+      pieces.push(piece)
+      end -= piece.count
+    }
+  }
+
+  pieces.reverse()
+  pieces
+}
+
 // What the search has to remember of the codes so far, which is the same however many there are.
 type Search {
   width: Width,
@@ -130,7 +178,7 @@ inline fn Search.add(edit self, code: u64) -> Int {
       @run.at = at - 1
     }
 
-    run_size = @run.cost + header_size(end - @run.at) + @payload_size
+    run_size = @run_size(end)
     if run_size <= best_size {
       best_size = run_size
       last_piece = end - @run.at
@@ -143,6 +191,21 @@ inline fn Search.add(edit self, code: u64) -> Int {
   @size = best_size
   last_piece
 }
+
+// Takes `count` more codes of a run that's already the best last piece. It stays the best, since a
+// code adds at most a byte to a run and at least a byte to a literal.
+fn Search.pass_over(edit self, count: Count, last_code: u64) {
+  @at += count
+  @last_code = last_code
+  @earlier_size = @run_size(@at - 1)
+  @size = @run_size(@at)
+
+  // For the same reason, a literal gains nothing by starting at any earlier one of these codes.
+  @literals.add(@at - 1, @earlier_size - (@at - 1) * @width)
+}
+
+// The size of the cheapest division that ends in the current run, if that goes on to `end`.
+fn Search.run_size(self, end: Int) -> Int { @run.cost + header_size(end - @run.at) + @payload_size }
 
 // A place where a stretch could start, and the cost of starting there, apart from the header.
 data Start { at: Size, cost: Int }

@@ -296,6 +296,10 @@ pub fn Packed.append(edit self, other: Packed<T>) fails TooLong {
   @encoding.append(other.encoding)
 }
 
+// Returns the same codes in the fewest bytes, in time and memory that depend only on the saved
+// size.
+pub fn Packed.compacted(self) -> Packed<T> { Packed { encoding: @encoding.compacted() } }
+
 // Returns a reader that's at the first value.
 pub fn Packed.reader(self) -> Reader<T> {
   claim result.codes() == @codes() and result.position == 0

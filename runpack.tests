@@ -1,4 +1,5 @@
 import ./tests/model
+import ./tests/raw { Raw }
 
 type Status = idle | busy | down
 
@@ -6,15 +7,6 @@ Status is Packable {
   width = 1
   fn to_code(self) -> u64 { u64(Int(self)) }
   fn from_code(code: u64) -> Status? { Status.all.get(try Int.of(code)) }
-}
-
-// A code of any width, which stands for itself.
-data Raw<n> { code: u64 }
-
-Raw<n> is Packable {
-  width = n
-  fn to_code(self) -> u64 { @code }
-  fn from_code(code: u64) -> Raw<n>? { Raw { code } }
 }
 
 fn round_trip<T: Packable>(values: [T]) -> List<T> { pack(values).unpack() }

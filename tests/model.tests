@@ -32,6 +32,17 @@ pub fn least_size(codes: [u64], width: Int) -> Int {
   least[codes.size]
 }
 
+// The saved size of `count` values, whose stretches take `body_size` bytes.
+pub fn saved_size(count: Int, body_size: Int) -> Int {
+  var size = 2 + body_size, rest = count
+  while rest >= 128 {
+    size += 1
+    rest /= 128
+  }
+
+  size
+}
+
 pub fn header_size(count: Int) -> Int {
   var size = 1, longest = 32
   while count > longest {
@@ -116,6 +127,40 @@ pub fn saved_run(width: Int, count: Int, first: u64, step: u64) -> List<u8> {
   }
 
   bytes
+}
+
+// Codes that are one step apart, which may be far too many to list.
+pub data Spell { first: u64, step: u64, count: Int }
+
+pub fn Spell.code_at(self, index: Int, width: Int) -> u64 {
+  (@first +% @step *% u64(index)) & u64((i128(1) << (8 * width)) - 1)
+}
+
+pub fn codes_of(spells: [Spell], width: Int) -> List<u64> {
+  spells.flat_map(spell => List.filled_by(spell.count, index => spell.code_at(index, width)))
+}
+
+// Spells that are very short, or within two of one of the given lengths. They often carry on from
+// the spell before, so that a code could go to either.
+pub fn sample_spells(seed: u32, width: Int, number: Int, lengths: [Int]) -> List<Spell> {
+  var rng = random.new(seed), spells = List<Spell>(), last = u64(0), step = u64(0)
+  for _ in 0..number {
+    next_step = match rng.below(5) {
+      0 => u64(0)
+      1 => step
+      2 => u64.wrap(rng.below(140) - 70)
+      else => any_word(edit rng) >> rng.below(64)
+    }
+
+    first = [last, last +% step, last +% next_step, any_word(edit rng)][rng.below(4)]
+    length = if rng.below(2) == 0 { 3 } else { lengths[rng.below(lengths.size)] }
+    step = next_step
+    spell = Spell { first, step, count: length - 2 + rng.below(5) }
+    spells.push(Spell { ..spell, first: spell.code_at(0, width) })
+    last = spell.code_at(spell.count - 1, width)
+  }
+
+  spells
 }
 
 // Codes that hold still, climb, fall and turn noisy, in spells of up to `longest`.

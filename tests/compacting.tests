@@ -1,0 +1,83 @@
+import runpack { Packed, from_bytes, max_size, pack }
+import ./model { Spell }
+import ./raw { Raw, codes_in, packed_codes }
+
+fn joined<n>(spells: [Spell]) -> Packed<Raw<n>> {
+  var packed = packed_codes<n>([])
+  for spell in spells {
+    bytes = model.saved_run(n, spell.count, spell.first, spell.step)
+    packed.append(from_bytes<Raw<n>>(bytes, max_size))
+  }
+
+  packed
+}
+
+test "a literal of sevens becomes a part of the trillion that follow it" {
+  size: List<u8> = [0x01, 0x86, 0xa0, 0x94, 0xa5, 0x8d, 0x1d]
+  loose = size + [0x16, 7, 7, 7, 7, 7, 7, 0xfc, 0xff, 0xd0, 0x94, 0xb5, 0x74, 7]
+  expect from_bytes<u8>(loose, max_size).compacted().to_bytes()
+    == size + [0x94, 0x80, 0xd1, 0x94, 0xb5, 0x74, 7]
+}
+
+test "values that were appended one at a time become as small as if they were packed at once" {
+  var appended = pack([u32(3_000_000_000), 1_000_000_000])
+  for _ in 0..1000 { appended.append(pack([u32(7)])) }
+  expect appended.byte_size() == 4013
+  expect appended.compacted().to_bytes() == pack(appended.unpack()).to_bytes()
+}
+
+test "an empty sequence stays empty" { expect pack(List<u16>()).compacted().to_bytes() == [2, 0] }
+
+test "codes that stand for nothing are kept" {
+  flags = from_bytes<Bool>([1, 4, 0x0e, 9, 9, 9, 9], 4)
+  expect flags.compacted().to_bytes() == [1, 4, 0x0c, 9]
+}
+
+fn check_compacted<n>(packed: Packed<Raw<n>>, codes: [u64]) {
+  compacted = packed.compacted()
+  expect codes_in(compacted) == codes
+  expect compacted.byte_size() == model.saved_size(codes.size, model.least_size(codes, n))
+}
+
+fn check_joined_and_sliced<n>(seed: u32, cut: u8) {
+  spells = model.sample_spells(seed, n, 8, [6, 32])
+  noisy = model.sample(seed, n, 3, 12)
+  codes = model.codes_of(spells, n) + noisy
+  whole = joined<n>(spells).join(packed_codes<n>(noisy))
+  check_compacted<n>(whole, codes)
+
+  start = cut % codes.size
+  check_compacted<n>(whole.slice(start, codes.size) else panic("it's inside"), codes[start..])
+}
+
+test "at every width, a compacted join or slice is exact and as small as can be" (
+  seed: u32,
+  cut: u8,
+) {
+  check_joined_and_sliced<1>(seed, cut)
+  check_joined_and_sliced<2>(seed, cut)
+  check_joined_and_sliced<3>(seed, cut)
+  check_joined_and_sliced<4>(seed, cut)
+  check_joined_and_sliced<5>(seed, cut)
+  check_joined_and_sliced<6>(seed, cut)
+  check_joined_and_sliced<7>(seed, cut)
+  check_joined_and_sliced<8>(seed, cut)
+}
+
+test "runs near the longest that a two-byte header allows compact as they pack" (seed: u32) {
+  spells = model.sample_spells(seed, 1, 8, [32, 4096])
+  expect joined<1>(spells).compacted().byte_size()
+    == packed_codes<1>(model.codes_of(spells, 1)).byte_size()
+}
+
+test "a run gives a code to its neighbor to keep a shorter header, at every header size" {
+  longest = 32 << (7 * each(0..8))
+  repeats = Spell { first: 7, step: 0, count: longest + 1 }
+  steps = Spell { first: 8, step: 1, count: 8 }
+  expect joined<1>([repeats, steps]).compacted().byte_size()
+    == model.saved_size(longest + 9, model.header_size(longest) + 1 + 3)
+
+  rising = Spell { first: 255, step: 1, count: 8 }
+  expect joined<1>([rising, repeats]).compacted().byte_size()
+    == model.saved_size(longest + 9, 3 + model.header_size(longest) + 1)
+}
