@@ -60,6 +60,8 @@ spec fn all_have_width(sketches: [Sketch], width: Width) -> Bool {
   every sketch in sketches { sketch.width == width }
 }
 
+pub fn Encoding.new(width: Width) -> Encoding { Encoding { width } }
+
 // Returns the smallest encoding of the codes, each of which has to fit in the width.
 pub fn encode(codes: [u64], width: Width) -> Encoding {
   proved require every code in codes { code <= stretch.max_code(width) }
@@ -312,7 +314,7 @@ fn Encoding.extend_last(edit self, next: Stretch) -> Bool {
   offset = last.offset
   var rewritten = List<u8>()
 
-  if last.stretch.merged_run(next) is some(run) {
+  if last.stretch.merged_run(next) is some(run) and not run.is_wasteful_pair() {
     spec merged = run.sketch()
     proof last_is_replaced(@marks, @sketches, last.stretch.sketch(), merged)
     run.write(edit rewritten)
@@ -456,7 +458,8 @@ pub fn Encoding.stretch_at(self, mark: Mark) -> Located {
   Located { stretch: found, start: mark.start, offset: mark.offset, end_offset }
 }
 
-fn Encoding.push(edit self, next: Stretch) {
+// Adds a stretch as it is.
+pub fn Encoding.push(edit self, next: Stretch) {
   require next.width == @width, @size + next.count <= max_count
 
   claim @sketches == old @sketches + [next.sketch()]

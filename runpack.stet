@@ -10,6 +10,7 @@ must not panic
 must terminate
 
 import ./encoding { Encoding, Located }
+import ./recording { Recording }
 import ./stretch
 
 // The size of a code, from 1 to 8 bytes.
@@ -129,7 +130,7 @@ UnknownCode is Shown {
 // The most values that a Packed can stand for.
 pub const max_size = stretch.max_count
 
-// A join would have more than `max_size` values.
+// A join or a writer would have more than `max_size` values.
 pub data TooLong {}
 
 TooLong is Shown {
@@ -377,6 +378,39 @@ pub fn Reader.skip(edit self, count: Size) -> ignorable Size {
   skipped = min(count, @encoding.size - @position)
   @position += skipped
   skipped
+}
+
+// Takes values as they arrive, in memory that depends on their packed size and not on their number.
+// A call that's refused adds nothing.
+pub type Writer<T: Packable> { recording: Recording } where recording.width() == T.width
+
+pub fn Writer.new() -> Writer<T> { Writer { recording: Recording.new(T.width) } }
+
+// The number of values so far.
+pub fn Writer.size(self) -> Size { @recording.size() }
+
+// Adds one value, in constant time on average.
+pub fn Writer.push(edit self, value: T) fails CodeTooWide | TooLong {
+  if @size() == max_size { fail TooLong {} }
+  @recording.push(fitting_code(value, @size()))
+}
+
+// Adds all of the values, or none of them.
+pub fn Writer.extend(edit self, values: [T]) fails CodeTooWide | TooLong {
+  if values.size > max_size - @size() { fail TooLong {} }
+
+  // Mapping each value twice saves keeping a list of their codes.
+  for index, value in values { _ = fitting_code(value, @size() + index) }
+  for value in values { @push(value) }
+}
+
+// Returns the smallest encoding of the values so far, in time that depends on its saved size.
+pub fn Writer.to_packed(self) -> Packed<T> { Packed { encoding: @recording.smallest() } }
+
+fn fitting_code<T: Packable>(value: T, position: Size) -> u64 fails CodeTooWide {
+  code = value.to_code()
+  if code > stretch.max_code(T.width) { fail CodeTooWide { position, code, width: T.width } }
+  code
 }
 
 fn value_of<T: Packable>(code: u64, position: Size) -> T fails UnknownCode {

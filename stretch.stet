@@ -111,11 +111,14 @@ pub fn Stretch.merged_run(self, next: Stretch) -> Stretch? {
   step = step_between(@code_at(@count - 1), next.code_at(0), @width)
   if not (@can_step_by(step) and next.can_step_by(step)) { return none }
 
-  // Any two lone codes make a run, but a long step would make it larger than a literal.
-  count = @count + next.count
-  if count == 2 and run_payload_size(step, @width) > 2 * @width { return none }
   proof runs_merge(self, next, step)
-  Stretch { width: @width, count, content: :run(Run { first: @code_at(0), step }) }
+  run = Run { first: @code_at(0), step }
+  Stretch { width: @width, count: @count + next.count, content: :run(run) }
+}
+
+// Any two lone codes make a run, but a long step makes it larger than a literal.
+pub fn Stretch.is_wasteful_pair(self) -> Bool {
+  @count == 2 and @content is :run(run) and run_payload_size(run.step, @width) > 2 * @width
 }
 
 fn Stretch.can_step_by(self, step: u64) -> Bool {

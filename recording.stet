@@ -1,0 +1,53 @@
+// The codes that a writer has been given.
+//
+// The smallest division can change with each code that arrives, so it's only chosen when it's asked
+// for. Until then the codes are kept as runs, each as long as it can be, so that noise is a series
+// of pairs. No two neighbors could be one run, so they take at most a few times the smallest size.
+
+import ./encoding { Encoding }
+import ./stretch { Count, Run, Stretch, Width, max_count }
+
+// The last run is kept apart from the others, since it can still grow.
+pub type Recording { closed: Encoding, open: Run = Run { first: 0, step: 0 }, open_count: Size = 0 }
+  where closed.size + open_count <= max_count
+    and open.first <= stretch.max_code(closed.width)
+    and open.step <= stretch.max_code(closed.width)
+
+pub fn Recording.new(width: Width) -> Recording { Recording { closed: Encoding.new(width) } }
+
+pub fn Recording.width(self) -> Width { @closed.width }
+
+pub fn Recording.size(self) -> Size { @closed.size + @open_count }
+
+pub fn Recording.push(edit self, code: u64) { @push_run(Run { first: code, step: 0 }, 1) }
+
+pub fn Recording.push_run(edit self, run: Run, count: Count) {
+  require run.first <= stretch.max_code(@width()), run.step <= stretch.max_code(@width())
+  require @size() + count <= max_count
+
+  if @open_count > 0 {
+    width = @width()
+    open = Stretch { width, count: @open_count, content: :run(@open) }
+    next = Stretch { width, count, content: :run(run) }
+    if open.merged_run(next) is some(merged) and merged.content is :run(longer) {
+      @open = longer
+      @open_count += count
+      return
+    }
+
+    @open_count = 0
+    @closed.push(open)
+  }
+
+  @open = run
+  @open_count = count
+}
+
+pub fn Recording.smallest(self) -> Encoding {
+  var whole = copy @closed
+  if @open_count > 0 {
+    whole.push(Stretch { width: @width(), count: @open_count, content: :run(@open) })
+  }
+
+  whole.compacted()
+}
