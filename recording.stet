@@ -43,6 +43,18 @@ pub fn Recording.push_run(edit self, run: Run, count: Count) {
   @open_count = count
 }
 
+pub fn Recording.append(edit self, other: Encoding) {
+  require other.width == @width(), @size() + other.size <= max_count
+
+  for located in other.stretches(0, other.size) {
+    next = located.stretch
+    match next.content {
+      :run(run) => @push_run(run, next.count)
+      :literal(_) => for index in 0..next.count { @push(next.code_at(index)) }
+    }
+  }
+}
+
 pub fn Recording.smallest(self) -> Encoding {
   var whole = copy @closed
   if @open_count > 0 {

@@ -11,7 +11,7 @@ must terminate
 
 import ./encoding { Encoding, Located }
 import ./recording { Recording }
-import ./stretch
+import ./stretch { Run }
 
 // The size of a code, from 1 to 8 bytes.
 pub type Width = stretch.Width
@@ -135,6 +135,15 @@ pub data TooLong {}
 
 TooLong is Shown {
   fn text(self) -> Text { "a packed sequence can't have more than 2^56 values" }
+}
+
+// A writer was asked for fewer than no repeats or steps.
+pub data NegativeCount { count: Int }
+
+NegativeCount is Shown {
+  fn text(self) -> Text {
+    "can't write {@count} values, since a count can't be negative"
+  }
 }
 
 // Why `from_bytes` refused its input.
@@ -402,6 +411,33 @@ pub fn Writer.extend(edit self, values: [T]) fails CodeTooWide | TooLong {
   // Mapping each value twice saves keeping a list of their codes.
   for index, value in values { _ = fitting_code(value, @size() + index) }
   for value in values { @push(value) }
+}
+
+// Adds a value `count` times, in the same time for any count.
+pub fn Writer.push_repeats(edit self, value: T, count: Int)
+    fails NegativeCount | CodeTooWide | TooLong {
+  @push_steps(value, 0, count)
+}
+
+// Adds `count` values, in the same time for any count. Each code is the one before plus `step`,
+// wrapped at the width. If one stands for nothing, that's reported when it's read.
+pub fn Writer.push_steps(edit self, first: T, step: Int, count: Int)
+    fails NegativeCount | CodeTooWide | TooLong {
+  if count == 0 { return }
+  if count < 0 { fail NegativeCount { count } }
+  if count > max_size - @size() { fail TooLong {} }
+  run = Run {
+    first: fitting_code(first, @size()),
+    step: u64.wrap(step) & stretch.max_code(T.width),
+  }
+
+  @recording.push_run(run, count)
+}
+
+// Adds a packed sequence's codes as they are, in time that depends on its saved size.
+pub fn Writer.append(edit self, packed: Packed<T>) fails TooLong {
+  if packed.size() > max_size - @size() { fail TooLong {} }
+  @recording.append(packed.encoding)
 }
 
 // Returns the smallest encoding of the values so far, in time that depends on its saved size.

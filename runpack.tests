@@ -487,6 +487,7 @@ test "each failure explains itself" {
   expect "{UnknownCode { position: 4, code: 9 }}"
     == "value 4 has the code 9, which stands for nothing"
   expect "{TooLong {}}" == "a packed sequence can't have more than 2^56 values"
+  expect "{NegativeCount { count: -1 }}" == "can't write -1 values, since a count can't be negative"
   expect "{Refusal.damaged(3)}" == "the packed values are damaged at byte 3"
   expect "{Refusal.wrong_width(WrongWidth { found: 1, expected: 2 })}"
     == "the packed values have a width of 1, and not 2"

@@ -1,4 +1,6 @@
-import runpack { CodeTooWide, Packed, Writer }
+import runpack {
+  CodeTooWide, NegativeCount, Packed, TooLong, UnknownCode, Writer, from_bytes, max_size, pack,
+}
 import ./model
 import ./raw { Raw, codes_in }
 
@@ -35,8 +37,100 @@ test "a code that's too wide is refused with its place in the log, and nothing i
   }
 
   expect writer.push(Raw { code: 256 }) fails CodeTooWide { position: 2, code: 256, width: 1 }
-  writer.push(Raw { code: 255 })
-  expect codes_in(writer.to_packed()) == [1, 2, 255]
+  expect writer.push_steps(Raw { code: 256 }, -1, 5) fails CodeTooWide { position: 2, .. }
+  expect writer.push_repeats(Raw { code: 5 }, -1) fails NegativeCount { count: -1 }
+  writer.push_repeats(Raw { code: 300 }, 0)
+  writer.push(Raw { code: 9 })
+  expect codes_in(writer.to_packed()) == [1, 2, 9]
+}
+
+const trillion = 1_000_000_000_000
+
+test "two noisy readings and a trillion repeats" {
+  var writer = Writer<u32>.new()
+  writer.extend([3_000_000_000, 1_000_000_000])
+  writer.push_repeats(7, trillion)
+  packed = writer.to_packed()
+  expect packed.to_bytes().size == 26 and packed.count(7) == trillion
+}
+
+test "the last of 33 repeats is cheaper as the first of a trillion steps" {
+  var writer = Writer<u16>.new()
+  writer.push_repeats(5, 33)
+  writer.push_steps(6, 1, trillion)
+  packed = writer.to_packed()
+  expect packed.to_bytes().size == 19
+  expect packed.get(32) == 5 and packed.get(33) == 6 and packed.get(65_563) == 0
+}
+
+fn steps<T: runpack.Packable>(first: T, step: Int, count: Int) -> Packed<T> {
+  var writer = Writer<T>.new()
+  writer.push_steps(first, step, count)
+  writer.to_packed()
+}
+
+test "a step wraps at the width" {
+  climb = steps<u8>(250, each(3, 259, -253), 5)
+  expect climb.unpack() == [250, 253, 0, 3, 6] and climb.to_bytes().size == 5
+  expect steps<u8>(1, -1, 4).unpack() == [1, 0, 255, 254]
+  expect steps<u8>(9, Int.min_value(), 3).unpack() == [9, 9, 9]
+  expect steps<Int>(1, Int.min_value(), 3).unpack() == [1, Int.min_value() + 1, 1]
+  expect steps<Int>(1, Int.max_value(), 3).unpack() == [1, Int.min_value(), -1]
+}
+
+test "a code that stands for nothing is kept, and is reported when it's read" {
+  flags = steps(false, 1, 3)
+  var writer = Writer<Bool>.new()
+  writer.append(flags)
+  for packed in [flags, flags.compacted(), writer.to_packed()] {
+    var reader = packed.reader()
+    expect reader.next() == false and reader.next() == true
+    expect reader.next() fails UnknownCode { position: 2, code: 2 }
+  }
+}
+
+test "a loaded log is carried on" {
+  size: List<u8> = [0x01, 0x86, 0xa0, 0x94, 0xa5, 0x8d, 0x1d]
+  loose = size + [0x16, 7, 7, 7, 7, 7, 7, 0xfc, 0xff, 0xd0, 0x94, 0xb5, 0x74, 7]
+  var writer = Writer<u8>.new()
+  writer.append(from_bytes<u8>(loose, max_size))
+  writer.push(7)
+  packed = writer.to_packed()
+  expect packed.size() == trillion + 7 and packed.to_bytes().size == 14
+}
+
+test "two billion timestamps with a late one between them" {
+  var writer = Writer<u64>.new()
+  writer.push_steps(1_800_000_000_000, 1000, 1_000_000_000)
+  writer.push(2_800_000_000_003)
+  writer.push_steps(2_800_000_001_000, 1000, 1_000_000_000)
+  packed = writer.to_packed()
+  expect packed.size() == 2_000_000_001 and packed.to_bytes().size == 45
+}
+
+test "a writer holds 2^56 values and no more" {
+  var writer = Writer<u8>.new()
+  writer.push_repeats(0, max_size - 1)
+  expect writer.extend([0, 0]) fails TooLong {}
+  expect writer.append(pack([u8(0), 0])) fails TooLong {}
+  expect writer.push_steps(0, 1, each(2, Int.max_value())) fails TooLong {}
+  writer.push(0)
+  expect writer.push(0) fails TooLong {}
+
+  writer.push_repeats(0, 0)
+  writer.extend([])
+  writer.append(pack(List<u8>()))
+  packed = writer.to_packed()
+  expect packed.size() == 1 << 56 and packed.to_bytes().size == 20
+}
+
+test "a call with several faults is refused for its count or its length" {
+  var writer = Writer<Raw<1>>.new()
+  writer.push_repeats(Raw { code: 0 }, max_size - 1)
+  expect writer.push_repeats(Raw { code: 300 }, Int.min_value()) fails NegativeCount { .. }
+  expect writer.push_repeats(Raw { code: 300 }, 2) fails TooLong {}
+  expect writer.extend(raw.values<1>([0, 0, 300])) fails TooLong {}
+  expect writer.extend(raw.values<1>([300])) fails CodeTooWide(e) and e.position == max_size - 1
 }
 
 fn check_result<n>(writer: Writer<Raw<n>>, codes: [u64]) {
