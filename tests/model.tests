@@ -140,6 +140,46 @@ pub fn codes_of(spells: [Spell], width: Int) -> List<u64> {
   spells.flat_map(spell => List.filled_by(spell.count, index => spell.code_at(index, width)))
 }
 
+// The same as `least_size`, for spells that are too long to list. It tries only the cuts within
+// `reach` of a spell's end, and each kind of stretch between any two of those.
+pub fn least_size_of_spells(spells: [Spell], width: Int, reach: Int) -> Int {
+  var cuts = List<Int>(), codes = List<u64>(), steps = List<i128>(), total = 0
+  for spell in spells {
+    var index = 0
+    while index < spell.count {
+      // steps[i] leads to the code at cut i, and to any that were left out just before it.
+      code = spell.code_at(index, width)
+      before = if index > 0 { spell.code_at(index - 1, width) } else { codes.last() else 0 }
+      cuts.push(total + index)
+      codes.push(code)
+      steps.push(signed_step(before, code, width))
+      index = if index == reach { max(index + 1, spell.count - reach) } else { index + 1 }
+    }
+
+    total += spell.count
+  }
+
+  cuts.push(total)
+  var least = List.filled(cuts.size, Int.max_value())
+  least[0] = 0
+  for start in 0..codes.size {
+    step = if start + 1 < codes.size { steps[start + 1] } else { 0 }
+    var is_steady = true
+    for end in start + 1..cuts.size {
+      count = cuts[end] - cuts[start]
+      is_steady = is_steady and (end == start + 1 or steps[end - 1] == step)
+      var payload = count * width
+      if is_steady {
+        payload = min(payload, width + if step == 0 { 0 } else { step_size(step) })
+      }
+
+      least[end] = min(least[end], least[start] + header_size(count) + payload)
+    }
+  }
+
+  least[codes.size]
+}
+
 // Spells that are very short, or within two of one of the given lengths. They often carry on from
 // the spell before, so that a code could go to either.
 pub fn sample_spells(seed: u32, width: Int, number: Int, lengths: [Int]) -> List<Spell> {

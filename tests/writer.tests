@@ -150,3 +150,97 @@ test "every short list of a few codes is written exactly, and as small as can be
     }
   }
 }
+
+type Way = singly | listed | stepped | packed | in_halves
+
+fn write<n>(edit writer: Writer<Raw<n>>, spell: model.Spell, way: Way) {
+  (first, step) = (Raw<n> { code: spell.first }, Int.wrap(spell.step))
+  match way {
+    :singly => for code in model.codes_of([spell], n) { writer.push(Raw<n> { code }) }
+    :listed => writer.extend(raw.values<n>(model.codes_of([spell], n)))
+    :stepped => writer.push_steps(first, step, spell.count)
+    :packed => writer.append(steps(first, step, spell.count))
+    :in_halves => {
+      half = spell.count / 2
+      writer.push_steps(first, step, half)
+      writer.push_steps(Raw<n> { code: spell.code_at(half, n) }, step, spell.count - half)
+    }
+  }
+}
+
+type Call = write(Way) | append_noise(u8) | append_own_result | refused
+type Calls = List<Call> where it.size <= 8
+
+fn check_calls<n>(seed: u32, calls: [Call]) {
+  spells = model.sample_spells(seed, n, calls.size, [6, 32])
+  var writer = Writer<Raw<n>>.new(), codes = List<u64>()
+  for index, call in calls {
+    match call {
+      :write(way) => {
+        write<n>(edit writer, spells[index], way)
+        codes.extend(model.codes_of([spells[index]], n))
+      }
+      :append_noise(noise_seed) => {
+        noise = model.sample(noise_seed, n, 3, 12)
+        writer.append(raw.packed_codes<n>(noise))
+        codes.extend(noise)
+      }
+      :append_own_result => if codes.size < 60 {
+        writer.append(writer.to_packed())
+        codes = codes + codes
+      }
+      :refused => expect writer.push_steps(Raw<n> { code: 1 }, 1, max_size + 1) fails TooLong {}
+    }
+
+    check_result<n>(writer, codes)
+  }
+}
+
+test "at every width, any series of calls is written exactly, and as small as can be" (
+  seed: u32,
+  calls: Calls,
+) {
+  check_calls<1>(seed, calls)
+  check_calls<2>(seed, calls)
+  check_calls<3>(seed, calls)
+  check_calls<4>(seed, calls)
+  check_calls<5>(seed, calls)
+  check_calls<6>(seed, calls)
+  check_calls<7>(seed, calls)
+  check_calls<8>(seed, calls)
+}
+
+// If any of these calls stepped through a run, the test would reach its time limit.
+fn check_long_spells<n>(seed: u32) {
+  spells = model.sample_spells(seed, n, 6, List.filled_by(7, i => 32 << (7 * i)))
+  var writer = Writer<Raw<n>>.new(), joined = raw.packed_codes<n>([])
+  for index, spell in spells {
+    write<n>(edit writer, spell, [Way.stepped, :packed, :in_halves][index % 3])
+    joined.append(steps(Raw<n> { code: spell.first }, Int.wrap(spell.step), spell.count))
+  }
+
+  least = model.least_size_of_spells(spells, n, 10)
+  for packed in [writer.to_packed(), joined.compacted()] {
+    var start = 0
+    for spell in spells {
+      for index in [0, spell.count / 2, spell.count - 1] {
+        expect packed.get(start + index) == Raw<n> { code: spell.code_at(index, n) }
+      }
+
+      start += spell.count
+    }
+
+    expect packed.size() == start and packed.to_bytes().size == model.saved_size(start, least)
+  }
+}
+
+test "at every width, runs of up to 2^47 values end up smallest, and aren't expanded" (seed: u32) {
+  check_long_spells<1>(seed)
+  check_long_spells<2>(seed)
+  check_long_spells<3>(seed)
+  check_long_spells<4>(seed)
+  check_long_spells<5>(seed)
+  check_long_spells<6>(seed)
+  check_long_spells<7>(seed)
+  check_long_spells<8>(seed)
+}
