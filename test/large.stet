@@ -50,7 +50,41 @@ fn measure(shape: Str, values: [u32]) {
     check(grown.size() == values.size + 1_000_000)
   })
 
+  var writer = runpack.Writer<u32>.new()
+  timed("write one at a time", () => for value in values { writer.push(value) })
+  written = timed("to_packed", () => writer.to_packed())
+  check(written.unpack() == values and written.byte_size() == bytes.size)
+
+  compacted = timed("compacted", () => rejoined.compacted())
+  check(compacted.unpack() == values and compacted.byte_size() == bytes.size)
+
+  var carried_on = runpack.Writer<u32>.new()
+  timed("append to a writer", () => carried_on.append(rejoined))
+  check(carried_on.to_packed().byte_size() == bytes.size)
+
   Console.print("  {4 * values.size} bytes were packed in {bytes.size}")
+}
+
+// Two noisy readings and then a year of equal ones, one a second. If taking a result went through
+// the values, taking one each minute would need days.
+fn measure_live_log() {
+  Console.print("live log")
+  var writer = runpack.Writer<u32>.new()
+  writer.extend([3_000_000_000, 1_000_000_000])
+  timed(
+    "a year of readings",
+    () => for _ in 0..365 * 24 * 60 {
+      for _ in 0..60 { writer.push(7) }
+      check(writer.to_packed().byte_size() <= 22)
+    },
+  )
+
+  timed(
+    "a million long runs",
+    () => for i in 0..1_000_000 { writer.push_steps(u32(i), i, 10_000_000_000) },
+  )
+
+  check(timed("to_packed", () => writer.to_packed()).size() == writer.size())
 }
 
 fn main() -> u8 {
@@ -70,5 +104,6 @@ fn main() -> u8 {
     level
   }))
 
+  measure_live_log()
   0
 }

@@ -45,7 +45,14 @@ fn works<T: Packable + Equal>(values: [T]) -> Bool {
   back = packed.slice(1, 2) else return false
   var reader = packed.reader()
   reader.skip(1)
+  var writer = runpack.Writer<T>.new()
+  writer.push(values[0])
+  writer.append(back)
+  writer.extend(values)
+  writer.push_repeats(values[0], 1)
+  writer.push_steps(values[1], 1, 1)
   reader.next() == packed.get(1)
+    and writer.to_packed().compacted().unpack() == values + values + values
     and packed.count(values[0]) == 1
     and front.join(back).unpack() == values
 }
