@@ -120,34 +120,86 @@ pub fn encode(codes: [u64], width: Width) -> Encoding {
 // Returns the smallest encoding of the same codes. It reads a run's first two codes and a literal's
 // every code, so its time depends only on the saved sizes.
 pub fn Encoding.compacted(self) -> Encoding {
+  claim result.width == @width
+  claim result.codes() == @codes()
+  claim every other: Encoding {
+    if other.width == @width and other.codes() == @codes() {
+      result.saved().size <= other.saved().size
+    }
+  } by {
+    none_is_smaller(result, other)
+  }
+
+  claim never panics
+  claim terminates
+
+  if @size == 0 { return Encoding { width: @width } }
+
+  var planner = plan.Planner.new(@width, proof_only(@codes()))
+  proof all_codes_fit(@sketches, @width)
+  for located in @stretches(0, @size) {
+    invariant planner.is_at(@codes(), @width, _rest.reached())
+    decreases @size - _rest.reached()
+
+    proof is_a_piece(@codes(), located.start, located.stretch.sketch())
+    planner.add(located.stretch)
+  }
+
+  @divided_as(planner.cheapest_division())
+}
+
+fn Encoding.divided_as(self, pieces: [plan.Piece]) -> Encoding {
+  proved require @size > 0, plan.divided_size(@codes(), @width, pieces, @size) is not none
+  proved require every piece in pieces { not piece.is_run or piece.count > 1 }
+
+  claim result.width == @width and result.codes() == @codes()
+  claim plan.divided_size(@codes(), @width, pieces, @size) == some(result.body.size)
+  claim never panics
+  claim terminates
+
+  spec codes = @codes()
   width = @width
-  var compacted = Encoding { width }, literal = List<u8>()
-  if @size == 0 { return compacted }
+  proof all_codes_fit(@sketches, width)
+  proof plan.prefix_is_divided(codes, width, pieces, codes.size, pieces.size)
 
-  var planner = plan.Planner.new(width)
-  for located in @stretches(0, @size) { planner.add(located.stretch) }
+  var divided = Encoding { width }, literal = List<u8>(), located = @locate(0)
+  for done, piece in pieces {
+    invariant divided.width == width and divided.size == plan.covered_by(pieces[..done])
+    invariant divided.size <= codes.size and divided.codes() == codes[..divided.size]
+    invariant plan.divided_size(codes, width, pieces[..done], divided.size) is some(size)
+      and size == divided.body.size
+    invariant @holds(located) and located.start <= divided.size
 
-  var located = @locate(0)
-  for piece in planner.cheapest_division() {
-    (start, count) = (compacted.size, piece.count)
+    (start, count) = (divided.size, piece.count)
+    proof plan.next_piece_fits(codes, width, pieces, done)
     if piece.is_run {
       located = @locate_from(located, start)
       first = located.code_at(start)
       located = @locate_from(located, start + 1)
-      step = stretch.step_between(first, located.code_at(start + 1), width)
-      compacted.push(Stretch { width, count, content: :run(Run { first, step }) })
+      run = Run { first, step: stretch.step_between(first, located.code_at(start + 1), width) }
+      proof run_has_its_codes(codes, start, Sketch { width, count, run, stored: [] })
+      divided.push(Stretch { width, count, content: :run(run) })
     } else {
       literal.clear()
-      for position in start..start + count {
-        located = @locate_from(located, position)
-        stretch.put_code(edit literal, located.code_at(position), width)
+      for at in 0..count {
+        invariant literal.size == at * width
+          and stretch.stored_codes(literal, at, width) == codes[start..start + at]
+        invariant @holds(located) and located.start <= start + at
+
+        located = @locate_from(located, start + at)
+        code = located.code_at(start + at)
+        proof stretch.one_more_is_stored(literal, at, code, width)
+        stretch.put_code(edit literal, code, width)
       }
 
-      compacted.push(Stretch { width, count, content: :literal(literal) })
+      spec sketch = Sketch { width, count, run: none, stored: literal }
+      proof stretch.sketch_takes(sketch)
+      prove sketch.codes() == codes[start..start + count] by { unfold sketch.codes() }
+      divided.push(Stretch { width, count, content: :literal(literal) })
     }
   }
 
-  compacted
+  divided
 }
 
 pub data WrongWidth { found: u8, expected: Width }
@@ -389,6 +441,13 @@ pub fn Encoding.locate(self, position: Int) -> Located {
 
 // The same, by going forward from a stretch that starts no later.
 inline fn Encoding.locate_from(self, earlier: Located, position: Int) -> Located {
+  proved require @holds(earlier), earlier.start <= position < @size
+
+  claim @holds(result)
+  claim result.start <= position < result.end()
+  claim never panics
+  claim terminates
+
   var located = earlier
   while located.end() <= position {
     decreases position - located.start

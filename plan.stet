@@ -4,7 +4,7 @@
 // stretch. Trying every start for that stretch would take quadratic time, but only a handful of
 // starts can ever win (see Starts and Search), so this takes linear time.
 
-part proofs/plan
+part proofs/plan, proofs/runs, proofs/turns
 
 import ./stretch {
   Count, Stretch, Width, header_bytes, header_size, run_payload_size, step_between,
@@ -63,8 +63,17 @@ pub fn cheapest_division(codes: [u64], width: Width) -> List<Piece> {
 
   // The last piece of the cheapest division of each prefix: its count, negated if it's a literal.
   var last_pieces = List.filled(codes.size, 0)
-  var search = Search { width }
-  for at, code in codes { last_pieces[at] = search.add(code) }
+  var search = Search { width, codes: proof_only(codes) }
+  for at, code in codes {
+    invariant search.is_right() and search.at == at
+    invariant search.width == width and search.codes == codes
+
+    // Each entry so far ends a cheapest division of its prefix.
+    invariant every i in 0..at { is_best_last(codes, width, last_pieces[i], i + 1) }
+    invariant every i in 0..at { last_pieces[i] != 1 }
+
+    last_pieces[at] = search.add(code)
+  }
 
   pieces = trace_back(last_pieces)
   proof traced_is_least(codes, width, last_pieces, codes.size)
@@ -97,23 +106,59 @@ fn trace_back(last_pieces: [Int]) -> List<Piece> {
 // changes. A plain list keeps its table, which is half the size when that's at every code.
 pub type Planner { search: Search, turns: List<Turn> = [] }
 
+// Whether it has planned the first `at` of these codes.
+pub spec fn Planner.is_at(self, codes: [u64], width: Width, at: Int) -> Bool {
+  @codes() == codes and @width() == width and @at() == at and @is_right()
+}
+
+pub spec fn Planner.codes(self) -> List<u64> { @search.codes }
+pub spec fn Planner.width(self) -> Width { @search.width }
+pub spec fn Planner.at(self) -> Int { @search.at }
+
+pub spec fn Planner.is_right(self) -> Bool {
+  @search.is_right() and turns_are_best(@codes(), @width(), @turns, @at())
+}
+
 // The cheapest divisions of the first `end` codes, and of more up to the next turn, all end in a
 // piece that has the same start and kind. `last` is that piece at `end`, as `Search.add` gives it.
 data Turn { end: Size, last: Int }
 
 fn Turn.piece_to(self, end: Int) -> Int {
+  claim result == last_at(self, end)
+
   if @last > 0 { @last + (end - @end) } else { @last - (end - @end) }
 }
 
-pub fn Planner.new(width: Width) -> Planner { Planner { search: Search { width } } }
+pub fn Planner.new(width: Width, codes: ProofOnly<List<u64>>) -> Planner {
+  proved require codes.size <= stretch.max_count
+
+  claim result.is_at(codes, width, 0)
+
+  Planner { search: Search { width, codes } }
+}
 
 // A run takes constant time, since it's the best last piece by its sixth code.
 pub fn Planner.add(edit self, next: Stretch) {
+  proved require @is_right()
+  proved require fits(@codes(), @width(), next.content is :run(_), @at(), @at() + next.count)
+  proved require @codes()[@at()..@at() + next.count] == next.codes()
+
+  claim @is_at(old @codes(), old @width(), old @at() + next.count)
+  claim never panics
+  claim terminates
+
+  spec codes = @codes()
+  spec width = @width()
+  spec start = @at()
   for index in 0..next.count {
+    invariant @is_at(codes, width, start + index)
+
     last = @search.add(next.code_at(index))
     if not (@turns.last() is some(turn) and turn.piece_to(@search.at) == last) {
       @turns.push(Turn { end: @search.at, last })
     }
+
+    prove turns_are_best(codes, width, @turns, @search.at)
 
     // From its third code on, the search has this run's step and has settled where to start it.
     if next.content is :run(_) and last > 0 and 2 <= index < next.count - 1 {
@@ -124,8 +169,20 @@ pub fn Planner.add(edit self, next: Stretch) {
 }
 
 pub fn Planner.cheapest_division(self) -> List<Piece> {
+  proved require @is_right()
+
+  claim divided_size(@codes(), @width(), result, @at()) == some(least(@codes(), @width(), @at()))
+  claim every piece in result { not piece.is_run or piece.count > 1 }
+  claim never panics
+  claim terminates
+
+  proof traced_turns_are_least(@codes(), @width(), @turns, @at(), @at())
+  proof turns_fit(@codes(), @width(), @turns, @at())
   var pieces = List<Piece>(), end: Int = @search.at
-  for turn in reverse @turns {
+  for index, turn in reverse @turns {
+    invariant 0 <= end <= @at()
+    invariant traced_turns(@turns, @at()) == traced_turns(@turns[..index], end) + pieces.reversed()
+
     if turn.end <= end {
       piece = Piece { count: turn.piece_to(end).abs(), is_run: turn.last > 0 }
       pieces.push(piece)
@@ -154,18 +211,34 @@ type Search {
   step: u64 = 0,
   payload_size: Int = 0,
   run: Start = Start { at: 0, cost: 0 },
+
+  // For proofs: all of the codes, including those still to come, and where that run's first one is.
+  codes: ProofOnly<List<u64>>,
+  steady_from: ProofOnly<Int> = proof_only(0),
 }
 
 // Takes the next code, and returns the last piece of the cheapest division that ends with it: its
 // count, negated if it's a literal.
 inline fn Search.add(edit self, code: u64) -> Int {
+  proved require @is_right(), @codes.get(@at) == code
+
+  claim @is_right() and @at == old @at + 1 and @codes == old @codes and @width == old @width
+  claim is_best_last(@codes, @width, result, @at) and result != 1
+  claim if result > 0 { result == @at - @run.at }
+  claim never panics
+  claim terminates
+
+  spec codes = @codes
   at = @at
   end = at + 1
 
   // Taking off the bytes of the codes before each start makes the starts comparable.
+  spec earlier_literals = @literals.kept
   @literals.add(at, @size - at * @width)
+  proof add_keeps_track(earlier_literals, @literals.kept, codes, @width, at, at)
   literal = @literals.cheapest(end)
   var best_size = literal.cost + end * @width, last_piece = literal.at - end
+  proof finds_best(@literals.kept, codes, @width, end, literal)
 
   if at > 0 {
     // Any two codes are a run. It can start further back only if the step hasn't changed.
@@ -174,10 +247,15 @@ inline fn Search.add(edit self, code: u64) -> Int {
       @step = step
       @payload_size = run_payload_size(step, @width)
       @run = Start { at: at - 1, cost: @earlier_size }
+      @steady_from = proof_only(at - 1)
     } else if @earlier_size == @run.cost {
+      proof if at > @steady_from + 2 { late_start_costs(codes, @width, @steady_from, at - 1, at) }
       @run.at = at - 1
     }
 
+    prove steps_agree_from(codes, @width, @steady_from, end)
+    prove @run.at == best_run_start(codes, @width, @steady_from, end)
+    proof run_starts_best(codes, @width, @steady_from, end)
     run_size = @run_size(end)
     if run_size <= best_size {
       best_size = run_size
@@ -185,6 +263,7 @@ inline fn Search.add(edit self, code: u64) -> Int {
     }
   }
 
+  proof is_least(codes, @width, last_piece, end, best_size)
   @at = end
   @last_code = code
   @earlier_size = @size
@@ -195,6 +274,32 @@ inline fn Search.add(edit self, code: u64) -> Int {
 // Takes `count` more codes of a run that's already the best last piece. It stays the best, since a
 // code adds at most a byte to a run and at least a byte to a literal.
 fn Search.pass_over(edit self, count: Count, last_code: u64) {
+  proved require @is_right(), @codes.get(@at + count - 1) == last_code, @steady_from + 3 <= @at
+  proved require fits(@codes, @width, true, @at - 2, @at + count)
+  proved require is_best_last(@codes, @width, @at - @run.at, @at)
+
+  claim @is_right() and @at == old @at + count and @codes == old @codes and @width == old @width
+  claim every later in old @at..@at + 1 { is_best_last(@codes, @width, later - old @run.at, later) }
+  claim never panics
+  claim terminates
+
+  spec codes = @codes
+  spec at = @at
+  spec end = @at + count
+  spec earlier_literals = @literals.kept
+  prove steps_agree_from(codes, @width, @steady_from, end)
+  prove every later in at..end + 1 { is_best_last(codes, @width, later - @run.at, later) } by {
+    run_stays_best(codes, @width, @steady_from, at, later, end)
+  }
+
+  prove every earlier in at..end {
+    literal_cost(codes, @width, end - 1) <= literal_cost(codes, @width, earlier)
+  } by {
+    run_is_cheap(codes, @width, @run.at, earlier, end - 1)
+  }
+
+  prove is_best_last(codes, @width, end - 1 - @run.at, end - 1)
+  prove is_best_last(codes, @width, end - @run.at, end)
   @at += count
   @last_code = last_code
   @earlier_size = @run_size(@at - 1)
@@ -202,6 +307,7 @@ fn Search.pass_over(edit self, count: Count, last_code: u64) {
 
   // For the same reason, a literal gains nothing by starting at any earlier one of these codes.
   @literals.add(@at - 1, @earlier_size - (@at - 1) * @width)
+  proof add_keeps_track(earlier_literals, @literals.kept, codes, @width, at, end - 1)
 }
 
 // The size of the cheapest division that ends in the current run, if that goes on to `end`.

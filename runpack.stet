@@ -159,6 +159,13 @@ pub spec fn Packed.codes(self) -> List<u64> { @encoding.codes() }
 // The bytes that it's saved as.
 pub spec fn Packed.saved(self) -> List<u8> { @encoding.saved() }
 
+// Whether its codes are saved in no fewer bytes, however else they're divided into stretches.
+pub spec fn Packed.is_smallest(self) -> Bool {
+  every other: Packed<T> {
+    if other.codes() == @codes() { @saved().size <= other.saved().size }
+  }
+}
+
 // Returns the smallest encoding of the values, in time that's linear in their number.
 pub fn pack<T: Packable>(values: [T]) -> Packed<T> fails CodeTooWide {
   claim fails == any value in values { value.to_code() > stretch.max_code(T.width) }
@@ -308,7 +315,13 @@ pub fn Packed.append(edit self, other: Packed<T>) fails TooLong {
 
 // Returns the same codes in the fewest bytes, in time and memory that depend only on the saved
 // size.
-pub fn Packed.compacted(self) -> Packed<T> { Packed { encoding: @encoding.compacted() } }
+pub fn Packed.compacted(self) -> Packed<T> {
+  claim result.codes() == @codes() and result.is_smallest()
+  claim never panics
+  claim terminates
+
+  Packed { encoding: @encoding.compacted() }
+}
 
 // Returns a reader that's at the first value.
 pub fn Packed.reader(self) -> Reader<T> {

@@ -117,6 +117,30 @@ proof fn is_a_division(sketches: [Sketch], codes: [u64], width: Width) {
   }
 }
 
+proof fn all_codes_fit(sketches: [Sketch], width: Width) {
+  require all_have_width(sketches, width)
+
+  claim every code in codes_of(sketches) { code <= stretch.max_code(width) }
+
+  if sketches.last() is some(last) {
+    all_codes_fit(sketches[..sketches.size - 1], width)
+    stretch.sketch_codes_fit(last)
+  }
+}
+
+proof fn none_is_smaller(smallest: Encoding, other: Encoding) {
+  require other.width == smallest.width,
+    other.codes() == smallest.codes(),
+    smallest.body.size == plan.least(smallest.codes(), smallest.width, smallest.size)
+
+  claim smallest.saved().size <= other.saved().size
+
+  all_codes_fit(other.sketches, other.width)
+  is_a_division(other.sketches, other.codes(), other.width)
+  plan.none_is_below_least(other.codes(), other.width, pieces_of(other.sketches), other.size)
+  prove smallest.body.size <= other.body.size and smallest.size == other.size
+}
+
 proof fn is_a_piece(codes: [u64], start: Int, sketch: Sketch) {
   spec width = sketch.width
   spec end = start + sketch.count

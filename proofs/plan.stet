@@ -1,5 +1,5 @@
 // Why `cheapest_division` finds the smallest division. `least` is the plain, quadratic recurrence.
-// No division is below it, the loop works it out, and tracing back gives a division of that size.
+// No division is below it, a Search works it out, and tracing back gives a division of that size.
 part of plan
 
 // The size of the cheapest division of codes[..end].
@@ -95,13 +95,35 @@ spec fn steps_agree_from(codes: [u64], width: Width, start: Int, end: Int) -> Bo
     and (start == 0 or step_to(codes, width, start) != step_to(codes, width, end - 1))
 }
 
-// Whether the kept starts speak for all those in low..high: each is one of them, with its true
-// cost, and each of those is beaten or matched by one that's kept. `rate` is the bytes for each
-// code.
-spec fn tracks(kept: [Start], codes: [u64], width: Width, rate: Int, low: Int, high: Int) -> Bool {
+// Whether the search's fields are what their comments say, for the first `at` of its codes.
+spec fn Search.is_right(self) -> Bool {
+  @at <= @codes.size <= stretch.max_count
+    and @size == least(@codes, @width, @at)
+    and tracks(@literals.kept, @codes, @width, @at)
+    and (@at == 0
+      or (@earlier_size == least(@codes, @width, @at - 1) and @last_code == @codes[@at - 1]))
+    and (@at <= 1 or @is_run_right())
+}
+
+spec fn Search.is_run_right(self) -> Bool {
+  0 <= @steady_from <= @at - 2
+    and steps_agree_from(@codes, @width, @steady_from, @at)
+    and @step == step_to(@codes, @width, @at - 1)
+    and @payload_size == run_payload_size(@step, @width)
+    and @run.at == best_run_start(@codes, @width, @steady_from, @at)
+    and @run.cost == least(@codes, @width, @run.at)
+}
+
+// Whether the kept starts speak for all of a literal's starts before `end`: each is one of them,
+// with its true cost, and each of those is beaten or matched by one that's kept.
+spec fn tracks(kept: [Start], codes: [u64], width: Width, end: Int) -> Bool {
   (every start in kept {
-    low <= start.at < high and start.cost == least(codes, width, start.at) - start.at * rate
-  }) and every at in low..high { covers(kept, at, least(codes, width, at) - at * rate) }
+    start.at < end and start.cost == literal_cost(codes, width, start.at)
+  }) and every at in 0..end { covers(kept, at, literal_cost(codes, width, at)) }
+}
+
+spec fn literal_cost(codes: [u64], width: Width, at: Int) -> Int {
+  least(codes, width, at) - at * width
 }
 
 spec fn covers(kept: [Start], at: Int, cost: Int) -> Bool {
@@ -117,42 +139,36 @@ spec fn is_added(before: [Start], after: [Start], at: Int, cost: Int) -> Bool {
     and every i in after.size - 1..before.size { before[i].cost >= cost }
 }
 
+// Adding the start `at` also speaks for those from `end` on that were passed over.
 proof fn add_keeps_track(
   before: [Start],
   after: [Start],
   codes: [u64],
   width: Width,
-  rate: Int,
-  low: Int,
+  end: Int,
   at: Int,
 ) {
-  require low <= at,
-    tracks(before, codes, width, rate, low, at),
-    is_added(before, after, at, least(codes, width, at) - at * rate)
+  require 0 <= end <= at,
+    tracks(before, codes, width, end),
+    is_added(before, after, at, literal_cost(codes, width, at)),
+    every passed in end..at {
+      literal_cost(codes, width, at) <= literal_cost(codes, width, passed)
+    }
 
-  claim tracks(after, codes, width, rate, low, at + 1)
+  claim tracks(after, codes, width, at + 1)
 }
 
-proof fn finds_best(
-  kept: [Start],
-  codes: [u64],
-  width: Width,
-  rate: Int,
-  low: Int,
-  high: Int,
-  end: Int,
-  best: Start,
-) {
-  require tracks(kept, codes, width, rate, low, high),
+proof fn finds_best(kept: [Start], codes: [u64], width: Width, end: Int, best: Start) {
+  require tracks(kept, codes, width, end),
     every start in kept { best.cost <= start.cost + header_bytes(end - start.at) },
     any start in kept {
       best.at == start.at and best.cost == start.cost + header_bytes(end - start.at)
     }
 
-  claim low <= best.at < high
-  claim best.cost == least(codes, width, best.at) - best.at * rate + header_bytes(end - best.at)
-  claim every at in low..high {
-    best.cost <= least(codes, width, at) - at * rate + header_bytes(end - at)
+  claim best.at < end
+  claim best.cost == literal_cost(codes, width, best.at) + header_bytes(end - best.at)
+  claim every at in 0..end {
+    best.cost <= literal_cost(codes, width, at) + header_bytes(end - at)
   } by {
     prove every start in kept {
       if start.at >= at { header_bytes(end - start.at) <= header_bytes(end - at) }

@@ -204,6 +204,33 @@ pub proof fn sketch_takes(sketch: Sketch) {
   if sketch.run is some(run) { varint_takes(to_zigzag(run.step, sketch.width)) }
 }
 
+pub proof fn sketch_codes_fit(sketch: Sketch) {
+  claim every code in sketch.codes() { code <= max_code(sketch.width) } by { unfold sketch.codes() }
+
+  if sketch.run is none { stored_codes_fit(sketch.stored, sketch.count, sketch.width) }
+}
+
+proof fn stored_codes_fit(stored: [u8], count: Int, width: Width) {
+  require 0 <= count, count * width <= stored.size
+
+  claim every code in stored_codes(stored, count, width) { code <= max_code(width) }
+  decreases count
+
+  if count > 0 {
+    stored_codes_fit(stored, count - 1, width)
+    word_fits(stored[(count - 1) * width..count * width], width)
+  }
+}
+
+proof fn word_fits(bytes: [u8], width: Width) {
+  require bytes.size == width
+
+  claim word(bytes) <= max_code(width) by {
+    unfold word(bytes)
+    cases width
+  }
+}
+
 pub proof fn run_starts(run: Run, count: Count, width: Width) {
   require run.first <= max_code(width)
 
