@@ -46,6 +46,12 @@ pub spec fn Encoding.is_saved_as(self, bytes: [u8], width: Width) -> Bool {
   @width == width and @saved() == bytes
 }
 
+pub spec fn Encoding.is_smallest(self) -> Bool {
+  every other: Encoding {
+    if other.width == @width and other.codes() == @codes() { @saved().size <= other.saved().size }
+  }
+}
+
 spec fn codes_of(sketches: [Sketch]) -> List<u64> {
   last = sketches.last() else return []
   codes_of(sketches[..sketches.size - 1]) + last.codes()
@@ -68,15 +74,7 @@ pub fn encode(codes: [u64], width: Width) -> Encoding {
 
   claim result.width == width
   claim result.codes() == codes
-  claim every other: Encoding {
-    if other.width == width and other.codes() == codes { result.saved().size <= other.saved().size }
-  } by {
-    is_a_division(other.sketches, codes, width)
-    plan.none_is_below_least(codes, width, pieces_of(other.sketches), codes.size)
-    prove result.body.size == plan.least(codes, width, codes.size)
-    prove result.body.size <= other.body.size and result.size == other.size
-  }
-
+  claim result.is_smallest() by { least_is_smallest(result) }
   claim never panics
   claim terminates
 
@@ -122,14 +120,7 @@ pub fn encode(codes: [u64], width: Width) -> Encoding {
 pub fn Encoding.compacted(self) -> Encoding {
   claim result.width == @width
   claim result.codes() == @codes()
-  claim every other: Encoding {
-    if other.width == @width and other.codes() == @codes() {
-      result.saved().size <= other.saved().size
-    }
-  } by {
-    none_is_smaller(result, other)
-  }
-
+  claim result.is_smallest() by { least_is_smallest(result) }
   claim never panics
   claim terminates
 
@@ -152,7 +143,8 @@ fn Encoding.divided_as(self, pieces: [plan.Piece]) -> Encoding {
   proved require @size > 0, plan.divided_size(@codes(), @width, pieces, @size) is not none
   proved require every piece in pieces { not piece.is_run or piece.count > 1 }
 
-  claim result.width == @width and result.codes() == @codes()
+  claim result.width == @width
+  claim result.codes() == @codes()
   claim plan.divided_size(@codes(), @width, pieces, @size) == some(result.body.size)
   claim never panics
   claim terminates

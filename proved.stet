@@ -1,6 +1,6 @@
 // The rules that take several calls, in terms of a user's own values.
 
-import ./runpack { Packable, Packed, from_bytes, pack }
+import ./runpack { Packable, Packed, Writer, from_bytes, pack }
 
 // What Packable asks of a type: a value's code fits in the width, and leads back to that value.
 pub spec fn is_mapped_well<T: Packable>(value: T) -> Bool {
@@ -54,6 +54,15 @@ pub proof fn saved_values_come_back<T: Packable>(values: [T], limit: Size) {
   require values.size <= limit, every value in values { is_mapped_well(value) }
 
   claim identical(from_bytes<T>(pack(values).to_bytes(), limit).unpack(), values)
+}
+
+// However a writer was given these values, it returns them, in as many bytes as `pack` would.
+pub proof fn writing_matches_packing<T: Packable>(writer: Writer<T>, values: [T]) {
+  require every value in values { is_mapped_well(value) },
+    writer.codes() == values.map(value => value.to_code())
+
+  claim identical(writer.to_packed().unpack(), values)
+  claim writer.to_packed().byte_size() == pack(values).byte_size()
 }
 
 pub proof fn unpacking_keeps_to_the_limit<T: Packable>(bytes: [u8], limit: Size) {

@@ -406,29 +406,90 @@ pub fn Reader.skip(edit self, count: Size) -> ignorable Size {
 // A call that's refused adds nothing.
 pub type Writer<T: Packable> { recording: Recording } where recording.width() == T.width
 
-pub fn Writer.new() -> Writer<T> { Writer { recording: Recording.new(T.width) } }
+// The codes of all that it has accepted, in order.
+pub spec fn Writer.codes(self) -> List<u64> { @recording.codes() }
+
+pub fn Writer.new() -> Writer<T> {
+  claim result.codes() == []
+
+  Writer { recording: Recording.new(T.width) }
+}
 
 // The number of values so far.
-pub fn Writer.size(self) -> Size { @recording.size() }
+pub fn Writer.size(self) -> Size {
+  claim result == @codes().size
+
+  @recording.size()
+}
 
 // Adds one value, in constant time on average.
 pub fn Writer.push(edit self, value: T) fails CodeTooWide | TooLong {
+  claim if old @size() == max_size {
+    fails TooLong
+  } else if is_too_wide(value) {
+    fails CodeTooWide(e) and e.reports(value, old @size())
+  } else {
+    succeeds and @codes() == old @codes() + [value.to_code()]
+  }
+
+  claim if fails { identical(self, old self) }
+  claim never panics
+  claim terminates
+
   if @size() == max_size { fail TooLong {} }
   @recording.push(fitting_code(value, @size()))
 }
 
 // Adds all of the values, or none of them.
 pub fn Writer.extend(edit self, values: [T]) fails CodeTooWide | TooLong {
+  claim if old @size() + values.size > max_size {
+    fails TooLong
+  } else if values.find_where(value => is_too_wide(value)) is some(index) {
+    fails CodeTooWide(e) and e.reports(values[index], old @size() + index)
+  } else {
+    succeeds and @codes() == old @codes() + values.map(value => value.to_code())
+  }
+
+  claim if fails { identical(self, old self) }
+  claim never panics
+  claim terminates
+
   if values.size > max_size - @size() { fail TooLong {} }
 
   // Mapping each value twice saves keeping a list of their codes.
-  for index, value in values { _ = fitting_code(value, @size() + index) }
-  for value in values { @push(value) }
+  for index, value in values {
+    invariant every earlier in values[..index] { not is_too_wide(earlier) }
+
+    _ = fitting_code(value, @size() + index)
+  }
+
+  for index, value in values {
+    invariant @codes() == old @codes() + values[..index].map(earlier => earlier.to_code())
+
+    @push(value)
+  }
 }
 
 // Adds a value `count` times, in the same time for any count.
 pub fn Writer.push_repeats(edit self, value: T, count: Int)
     fails NegativeCount | CodeTooWide | TooLong {
+  claim if count < 0 {
+    fails NegativeCount(e) and e.count == count
+  } else if old @size() + count > max_size {
+    fails TooLong
+  } else if count > 0 and is_too_wide(value) {
+    fails CodeTooWide(e) and e.reports(value, old @size())
+  } else {
+    succeeds
+      and @size() == old @size() + count
+      and (old @codes()).is_prefix_of(@codes())
+      and every i in old @size()..@size() { @codes()[i] == value.to_code() }
+  }
+
+  claim if fails { identical(self, old self) }
+  claim never panics
+  claim terminates
+
   @push_steps(value, 0, count)
 }
 
@@ -436,27 +497,71 @@ pub fn Writer.push_repeats(edit self, value: T, count: Int)
 // wrapped at the width. If one stands for nothing, that's reported when it's read.
 pub fn Writer.push_steps(edit self, first: T, step: Int, count: Int)
     fails NegativeCount | CodeTooWide | TooLong {
+  claim if count < 0 {
+    fails NegativeCount(e) and e.count == count
+  } else if old @size() + count > max_size {
+    fails TooLong
+  } else if count > 0 and is_too_wide(first) {
+    fails CodeTooWide(e) and e.reports(first, old @size())
+  } else {
+    succeeds
+      and @size() == old @size() + count
+      and (old @codes()).is_prefix_of(@codes())
+      and are_steps(@codes()[old @size()..], first.to_code(), step, T.width)
+  }
+
+  claim if succeeds and step == 0 {
+    every i in old @size()..@size() { @codes()[i] == first.to_code() }
+  }
+
+  claim if fails { identical(self, old self) }
+  claim never panics
+  claim terminates
+
   if count == 0 { return }
   if count < 0 { fail NegativeCount { count } }
   if count > max_size - @size() { fail TooLong {} }
-  run = Run {
-    first: fitting_code(first, @size()),
-    step: u64.wrap(step) & stretch.max_code(T.width),
-  }
-
+  code = fitting_code(first, @size())
+  run = Run { first: code, step: u64.wrap(step) & stretch.max_code(T.width) }
+  proof stretch.run_adds_step(run, count, T.width, step)
   @recording.push_run(run, count)
 }
 
 // Adds a packed sequence's codes as they are, in time that depends on its saved size.
 pub fn Writer.append(edit self, packed: Packed<T>) fails TooLong {
+  claim fails == (old @size() + packed.size() > max_size)
+  claim if fails { identical(self, old self) }
+  claim if succeeds { @codes() == old @codes() + packed.codes() }
+  claim never panics
+  claim terminates
+
   if packed.size() > max_size - @size() { fail TooLong {} }
   @recording.append(packed.encoding)
 }
 
 // Returns the smallest encoding of the values so far, in time that depends on its saved size.
-pub fn Writer.to_packed(self) -> Packed<T> { Packed { encoding: @recording.smallest() } }
+pub fn Writer.to_packed(self) -> Packed<T> {
+  claim result.codes() == @codes() and result.is_smallest()
+  claim never panics
+  claim terminates
 
-fn fitting_code<T: Packable>(value: T, position: Size) -> u64 fails CodeTooWide {
+  Packed { encoding: @recording.smallest() }
+}
+
+pub spec fn is_too_wide<T: Packable>(value: T) -> Bool { value.to_code() >= 1 << (8 * T.width) }
+
+pub spec fn CodeTooWide.reports<T: Packable>(self, value: T, position: Int) -> Bool {
+  @position == position and @code == value.to_code() and @width == T.width
+}
+
+pub spec fn are_steps(codes: [u64], first: u64, step: Int, width: Width) -> Bool {
+  every i, code in codes {
+    if i == 0 { code == first } else { code == (codes[i - 1] + step).floor_mod(1 << (8 * width)) }
+  }
+}
+
+// It's inline so that its callers' guards follow from its test, and not from a claim.
+inline fn fitting_code<T: Packable>(value: T, position: Size) -> u64 fails CodeTooWide {
   code = value.to_code()
   if code > stretch.max_code(T.width) { fail CodeTooWide { position, code, width: T.width } }
   code

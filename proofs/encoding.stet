@@ -128,17 +128,21 @@ proof fn all_codes_fit(sketches: [Sketch], width: Width) {
   }
 }
 
-proof fn none_is_smaller(smallest: Encoding, other: Encoding) {
-  require other.width == smallest.width,
-    other.codes() == smallest.codes(),
-    smallest.body.size == plan.least(smallest.codes(), smallest.width, smallest.size)
+proof fn least_is_smallest(encoding: Encoding) {
+  require encoding.body.size == plan.least(encoding.codes(), encoding.width, encoding.size)
 
-  claim smallest.saved().size <= other.saved().size
+  claim encoding.is_smallest()
 
-  all_codes_fit(other.sketches, other.width)
-  is_a_division(other.sketches, other.codes(), other.width)
-  plan.none_is_below_least(other.codes(), other.width, pieces_of(other.sketches), other.size)
-  prove smallest.body.size <= other.body.size and smallest.size == other.size
+  prove every other: Encoding {
+    if other.width == encoding.width and other.codes() == encoding.codes() {
+      encoding.saved().size <= other.saved().size
+    }
+  } by {
+    all_codes_fit(other.sketches, other.width)
+    is_a_division(other.sketches, other.codes(), other.width)
+    plan.none_is_below_least(other.codes(), other.width, pieces_of(other.sketches), other.size)
+    prove encoding.body.size <= other.body.size and encoding.size == other.size
+  }
 }
 
 proof fn is_a_piece(codes: [u64], start: Int, sketch: Sketch) {

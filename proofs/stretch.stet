@@ -231,6 +231,41 @@ proof fn word_fits(bytes: [u8], width: Width) {
   }
 }
 
+pub proof fn has_run_codes(stretch: Stretch) {
+  claim if stretch.content is :run(run) {
+    stretch.codes() == run_codes(run, stretch.count, stretch.width)
+  } by {
+    unfold stretch.sketch().codes()
+  }
+}
+
+// Adding a signed step and wrapping is the same as advancing by its low bits.
+pub proof fn run_adds_step(run: Run, count: Count, width: Width, step: Int) {
+  require run.first <= max_code(width), run.step == u64.wrap(step) & max_code(width)
+
+  spec codes = run_codes(run, count, width)
+  claim codes[0] == run.first
+  claim every i in 1..count {
+    codes[i] == (codes[i - 1] + step).floor_mod(1 << (8 * width))
+  } by {
+    advances_add(run.first, run.step, i - 1, 1, width)
+    step_wraps(codes[i - 1], step, width)
+  }
+
+  claim if step == 0 {
+    every code in codes { code == run.first }
+  }
+
+  run_starts(run, count, width)
+}
+
+proof fn step_wraps(code: u64, step: Int, width: Width) {
+  claim advance(code, u64.wrap(step) & max_code(width), 1, width)
+      == (code + step).floor_mod(1 << (8 * width)) by {
+    cases width
+  }
+}
+
 pub proof fn run_starts(run: Run, count: Count, width: Width) {
   require run.first <= max_code(width)
 

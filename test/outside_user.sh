@@ -39,7 +39,7 @@ Chatty is Packable {
   }
 }
 
-fn works<T: Packable + Equal>(values: [T]) -> Bool {
+fn works<T: Packable + Equal + Copy>(values: [T]) -> Bool {
   packed = runpack.from_bytes<T>(runpack.pack(values).to_bytes(), max_values: 2)
   front = packed.slice(0, 1) else return false
   back = packed.slice(1, 2) else return false
