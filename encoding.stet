@@ -176,7 +176,6 @@ fn Encoding.divided_as(self, pieces: [plan.Piece]) -> Encoding {
       for at in 0..count {
         invariant literal.size == at * width
           and stretch.stored_codes(literal, at, width) == codes[start..start + at]
-        invariant @holds(located) and located.start <= start + at
 
         located = @locate_from(located, start + at)
         code = located.code_at(start + at)

@@ -65,8 +65,8 @@ pub fn cheapest_division(codes: [u64], width: Width) -> List<Piece> {
   var last_pieces = List.filled(codes.size, 0)
   var search = Search { width, codes: proof_only(codes) }
   for at, code in codes {
+    // The search has seen just the codes before this one.
     invariant search.is_right() and search.at == at
-    invariant search.width == width and search.codes == codes
 
     // Each entry so far ends a cheapest division of its prefix.
     invariant every i in 0..at { is_best_last(codes, width, last_pieces[i], i + 1) }
@@ -137,7 +137,7 @@ pub fn Planner.new(width: Width, codes: ProofOnly<List<u64>>) -> Planner {
   Planner { search: Search { width, codes } }
 }
 
-// A run takes constant time, since it's the best last piece by its sixth code.
+// A run takes constant time. A literal grows with each code, so within a few the run is cheaper.
 pub fn Planner.add(edit self, next: Stretch) {
   proved require @is_right()
   proved require fits(@codes(), @width(), next.content is :run(_), @at(), @at() + next.count)
@@ -180,7 +180,6 @@ pub fn Planner.cheapest_division(self) -> List<Piece> {
   proof turns_fit(@codes(), @width(), @turns, @at())
   var pieces = List<Piece>(), end: Int = @search.at
   for index, turn in reverse @turns {
-    invariant 0 <= end <= @at()
     invariant traced_turns(@turns, @at()) == traced_turns(@turns[..index], end) + pieces.reversed()
 
     if turn.end <= end {
@@ -233,9 +232,7 @@ inline fn Search.add(edit self, code: u64) -> Int {
   end = at + 1
 
   // Taking off the bytes of the codes before each start makes the starts comparable.
-  spec earlier_literals = @literals.kept
   @literals.add(at, @size - at * @width)
-  proof add_keeps_track(earlier_literals, @literals.kept, codes, @width, at, at)
   literal = @literals.cheapest(end)
   var best_size = literal.cost + end * @width, last_piece = literal.at - end
   proof finds_best(@literals.kept, codes, @width, end, literal)
@@ -253,7 +250,6 @@ inline fn Search.add(edit self, code: u64) -> Int {
       @run.at = at - 1
     }
 
-    prove steps_agree_from(codes, @width, @steady_from, end)
     prove @run.at == best_run_start(codes, @width, @steady_from, end)
     proof run_starts_best(codes, @width, @steady_from, end)
     run_size = @run_size(end)
@@ -287,7 +283,6 @@ fn Search.pass_over(edit self, count: Count, last_code: u64) {
   spec at = @at
   spec end = @at + count
   spec earlier_literals = @literals.kept
-  prove steps_agree_from(codes, @width, @steady_from, end)
   prove every later in at..end + 1 { is_best_last(codes, @width, later - @run.at, later) } by {
     run_stays_best(codes, @width, @steady_from, at, later, end)
   }
@@ -299,7 +294,6 @@ fn Search.pass_over(edit self, count: Count, last_code: u64) {
   }
 
   prove is_best_last(codes, @width, end - 1 - @run.at, end - 1)
-  prove is_best_last(codes, @width, end - @run.at, end)
   @at += count
   @last_code = last_code
   @earlier_size = @run_size(@at - 1)

@@ -49,9 +49,7 @@ pub fn Recording.push_run(edit self, run: Run, count: Count) {
     open = Stretch { width, count: @open_count, content: :run(@open) }
     next = Stretch { width, count, content: :run(run) }
     proof stretch.has_run_codes(open)
-    proof stretch.has_run_codes(next)
     if open.merged_run(next) is some(merged) and merged.content is :run(longer) {
-      proof stretch.has_run_codes(merged)
       @open = longer
       @open_count += count
       return
@@ -75,7 +73,6 @@ pub fn Recording.append(edit self, other: Encoding) {
 
   for located in other.stretches(0, other.size) {
     invariant @codes() == old @codes() + other.codes()[.._rest.reached()]
-    invariant @width() == other.width
     decreases other.size - _rest.reached()
 
     @push_stretch(located.stretch)

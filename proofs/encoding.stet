@@ -141,7 +141,6 @@ proof fn least_is_smallest(encoding: Encoding) {
     all_codes_fit(other.sketches, other.width)
     is_a_division(other.sketches, other.codes(), other.width)
     plan.none_is_below_least(other.codes(), other.width, pieces_of(other.sketches), other.size)
-    prove encoding.body.size <= other.body.size and encoding.size == other.size
   }
 }
 

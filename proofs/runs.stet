@@ -90,7 +90,6 @@ proof fn late_start_costs(codes: [u64], width: Width, from: Int, late: Int, end:
     literal_grows(codes, width, start, from, late)
   }
 
-  prove every start in 0..from { not fits(codes, width, true, start, late) }
   least_is_above(codes, width, late - 1, late, bound)
 }
 
@@ -105,7 +104,6 @@ proof fn run_starts_best(codes: [u64], width: Width, from: Int, end: Int) {
         <= size_with_last(codes, width, true, start, end)
     }
   } by {
-    prove from <= start
     least_grows(codes, width, from)
     headers_join(1, end - from - 1)
     headers_grow(end - best, end - from)
@@ -134,7 +132,6 @@ proof fn run_stays_best(codes: [u64], width: Width, from: Int, at: Int, later: I
     run_starts_best(codes, width, from, later)
     headers_join(later - 1 - best, 1)
     size = size_with_last(codes, width, true, best, later)
-    prove size <= least(codes, width, later - 1) + 1
     prove every start in 0..later { size <= size_with_last(codes, width, false, start, later) } by {
       literal_grows(codes, width, start, later - 1, later)
     }

@@ -205,7 +205,7 @@ pub proof fn sketch_takes(sketch: Sketch) {
 }
 
 pub proof fn sketch_codes_fit(sketch: Sketch) {
-  claim every code in sketch.codes() { code <= max_code(sketch.width) } by { unfold sketch.codes() }
+  claim every code in sketch.codes() { code <= max_code(sketch.width) }
 
   if sketch.run is none { stored_codes_fit(sketch.stored, sketch.count, sketch.width) }
 }
@@ -216,26 +216,12 @@ proof fn stored_codes_fit(stored: [u8], count: Int, width: Width) {
   claim every code in stored_codes(stored, count, width) { code <= max_code(width) }
   decreases count
 
-  if count > 0 {
-    stored_codes_fit(stored, count - 1, width)
-    word_fits(stored[(count - 1) * width..count * width], width)
-  }
-}
-
-proof fn word_fits(bytes: [u8], width: Width) {
-  require bytes.size == width
-
-  claim word(bytes) <= max_code(width) by {
-    unfold word(bytes)
-    cases width
-  }
+  if count > 0 { stored_codes_fit(stored, count - 1, width) }
 }
 
 pub proof fn has_run_codes(stretch: Stretch) {
   claim if stretch.content is :run(run) {
     stretch.codes() == run_codes(run, stretch.count, stretch.width)
-  } by {
-    unfold stretch.sketch().codes()
   }
 }
 
@@ -261,9 +247,7 @@ pub proof fn run_adds_step(run: Run, count: Count, width: Width, step: Int) {
 
 proof fn step_wraps(code: u64, step: Int, width: Width) {
   claim advance(code, u64.wrap(step) & max_code(width), 1, width)
-      == (code + step).floor_mod(1 << (8 * width)) by {
-    cases width
-  }
+    == (code + step).floor_mod(1 << (8 * width))
 }
 
 pub proof fn run_starts(run: Run, count: Count, width: Width) {
