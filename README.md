@@ -2,7 +2,7 @@
 A Stet package for sequences that hold still, climb steadily and sometimes turn noisy, such as status
 flags, labels and counters. It divides the values into repeats, constant steps and literal stretches,
 in the way that takes the fewest bytes. You can skip, count, slice and join the result without
-expanding it.
+expanding it, and write a log as it arrives.
 
 Add it to your project with `stet add PATH_TO_THIS_FOLDER local/runpack`.
 
@@ -39,7 +39,57 @@ Status is Packable {
 
 demo/main.stet is a whole program that does this.
 
-## Calls
+## A live log
+A writer takes values as they arrive. You can take its result at any moment and go on writing. That
+result saves in as many bytes as `pack` would give, however the values came.
+
+```stet
+import local/runpack { Writer }
+
+fn main() {
+  var log = Writer<u32>.new()
+  log.extend([3_000_000_000, 1_000_000_000])
+  for _ in 0..365 * 24 * 3600 { log.push(7) }
+  saved = log.to_packed().to_bytes()
+  Console.print("{log.size()} values in {saved.size} bytes")  // 31536002 values in 22 bytes
+
+  // Later, load that log and carry on.
+  var resumed = Writer<u32>.new()
+  resumed.append(runpack.from_bytes<u32>(saved, max_values: runpack.max_size))
+  resumed.push_repeats(7, count: 1_000_000_000_000)
+  resumed.push_steps(100, step: -1, count: 50)
+  Console.print("{resumed.to_packed().byte_size()} bytes")  // 33 bytes
+}
+```
+
+| Call | What it does | Its time grows with |
+|-|-|-|
+| `Writer<T>.new()`, `size()` | An empty writer, and the number of values in one. | nothing |
+| `push(value)` | Adds a value. | nothing, on average |
+| `extend(values)` | Adds a list. | the values |
+| `push_repeats(value, count)` | Adds a value that many times. | nothing, on average |
+| `push_steps(first, step, count)` | Adds values whose codes go up by `step`, which is any Int, and wrap at the width. | nothing, on average |
+| `append(packed)` | Adds a packed sequence's codes as they are, even unknown ones. | its bytes |
+| `to_packed()` | Returns the smallest encoding of the values so far. | the result's bytes |
+
+A call fails with `NegativeCount`, with `TooLong` if it would go past 2^56 values, or else with
+`CodeTooWide`, which has the position that the value would have had in the log. It then adds
+nothing, and the writer can go on. A count of zero is never refused.
+
+These were measured on a year of values, one a second, each added by `push`. The memory is the
+whole program's peak, which is 0.4 MB with no values.
+
+| The 31,536,000 values | Saved size | Each `push` | Memory while writing | `to_packed` | Memory during it |
+|-|-:|-:|-:|-:|-:|
+| Equal u32s, after two noisy ones | 22 bytes | 4 ns | 0.4 MB | under 0.1 ms | 0.5 MB |
+| u32s in runs of about four | 39 MB | 11 ns | 57 MB | 1.2 s | 375 MB |
+| Random u32s | 126 MB | 19 ns | 175 MB | 2 s | 605 MB |
+| Random flags | 26 MB | 17 ns | 49 MB | 1.9 s | 492 MB |
+
+`push_steps` takes about 20 ns for any count. `to_packed` divides the whole log each time, so on a
+noisy one, call it when you save and not after each value.
+
+## Calls on a packed sequence
 | Call | What it does | Its time grows with |
 |-|-|-|
 | `pack(values)` | Returns the smallest encoding. Fails if a code is wider than its type says. | the values |
@@ -53,11 +103,12 @@ demo/main.stet is a whole program that does this.
 | `slice(start, end)` | A packed part, or none if the range isn't inside. | the slice's bytes |
 | `join(other)` | Both sequences, packed. Fails beyond 2^56 values. | the bytes of both |
 | `append(other)` | The same, in place. | the other's bytes |
+| `compacted()` | The same codes in the fewest bytes. It never fails. | the bytes |
 
 A slice or a join keeps the stretches that it was given, and a join merges the two that meet if both
 are literals or one carries on the other's run. The result may be far larger than
-`pack(it.unpack())`, so append values in batches. Once a sequence ends in a literal of two or more
-values, each that's packed and appended alone goes into that literal, even if they're all the same.
+`pack(it.unpack())`, and `compacted()` makes it that small again. For values that arrive one at a
+time, use a writer.
 
 A code that `from_code` refuses is reported when that value is read, and not when it's loaded.
 
@@ -77,14 +128,19 @@ header, `(count - 1) * 4 + kind`, which takes one byte for up to 32 values and t
 There's no checksum, so a changed byte can give other values. Input that's cut short is refused.
 
 ## What's proved
-These hold for every packed sequence, whether it came from `pack`, a slice, a join or hostile bytes.
-The claims are in runpack.stet, and those about several calls are in proved.stet.
+These hold for every packed sequence, whether it came from `pack`, a writer, a slice, a join or
+hostile bytes. The claims are in runpack.stet, and those about several calls are in proved.stet.
 
 - **You get your values back.** `unpack` returns what was packed, also after saving and loading.
   What `to_bytes` wrote always loads, unless it's over the limit. `pack` fails only if a code is too
   wide.
 - **A fresh encoding is the smallest.** No other series of repeats, steps and literals that stands
   for the same values is saved in fewer bytes than what `pack` returns.
+- **A writer holds exactly what it accepted,** in order, and so does its result. It refuses just the
+  calls described above, with the failure and position described, and then changes nothing.
+- **Compacting changes no code.**
+- **A writer's result and a compacted sequence are the smallest too,** so a writer's result takes as
+  many bytes as `pack` does for the same values.
 - **Each call agrees with the plain list.** That covers `size`, `unpack`, `get`, a reader's `next`
   and `skip`, `count`, `slice`, `join` and `append`. `byte_size` is the size of the saved bytes.
 - **They refuse nothing else.** Reading fails only at a code that `from_code` refuses. `get` and
@@ -116,10 +172,13 @@ some seconds. `stet add` still counts a `panic`, and a few guards and loops, whi
 - Which other damaged bytes are refused, and what the rest stand for, against a separate decoder.
 - Loading, refusing, `get`, skipping, counting, slicing and joining leave a run of 2^50 values
   unexpanded, at every width.
+- Writing and compacting leave runs of 2^47 values unexpanded, at every width. A run that arrives a
+  value at a time takes no room, and the stretches that a writer holds take at most four times its
+  result's saved size.
 - A join merges the stretches that meet, as above, and is no larger than the two apart. A slice is
   no larger than the whole.
 - The times above, which test/large.stet prints for millions of values. No test fails on them, and
   the memory figures were measured by hand.
 
-The tests also compare each call with a plain list, and a fresh encoding's size with a separate,
-quadratic search, in case a claim says the wrong thing.
+The tests also compare each call with a plain list, and the size of a fresh, written or compacted
+encoding with a separate, quadratic search, in case a claim says the wrong thing.

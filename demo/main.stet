@@ -1,6 +1,6 @@
 // Packs a day of a pump's status, taken once a second, and answers questions about it while it's
-// still packed.
-import runpack { Packable }
+// still packed. Then it carries that log on into the next day.
+import runpack { Packable, Writer }
 
 type Status = idle | running | fault
 
@@ -39,4 +39,11 @@ fn main() {
   _ = runpack.from_bytes<Status>(saved, max_values: hour) catch refusal {
     Console.print("with room for an hour: {refusal}")
   }
+
+  var log = Writer<Status>.new()
+  log.append(loaded)
+  log.push_repeats(:idle, 6 * hour)
+  log.extend([:running, :fault, :running])
+  for _ in 0..hour { log.push(:running) }
+  Console.print("the next morning, {log.size()} statuses take {log.to_packed().byte_size()} bytes")
 }

@@ -11,5 +11,6 @@ test "the demo prints its answers" {
     "the 43200 seconds off duty take 8 bytes",
     "86400 statuses were loaded and unpacked",
     "with room for an hour: there are 86400 packed values, but max_values is 3600",
+    "the next morning, 111603 statuses take 60 bytes",
   ]
 }
