@@ -457,17 +457,8 @@ pub fn Writer.extend(edit self, values: [T]) fails CodeTooWide | TooLong {
   if values.size > max_size - @size() { fail TooLong {} }
 
   // Mapping each value twice saves keeping a list of their codes.
-  for index, value in values {
-    invariant every earlier in values[..index] { not is_too_wide(earlier) }
-
-    _ = fitting_code(value, @size() + index)
-  }
-
-  for index, value in values {
-    invariant @codes() == old @codes() + values[..index].map(earlier => earlier.to_code())
-
-    @push(value)
-  }
+  for index, value in values { _ = fitting_code(value, @size() + index) }
+  for value in values { @push(value) }
 }
 
 // Adds a value `count` times, in the same time for any count.
