@@ -1,7 +1,9 @@
 # Notes
 
 ## Open questions about the spec
-None.
+- When loading parts, is the limit on each part or on the whole log? The ticket checks each part as
+  if it were alone, and would have any saved sequences load. But then many parts that are each within
+  the limit could stand for any number of values, against rule 5. So for now it's on the whole log too.
 
 ## Rules that must always hold
 1. I get back exactly the values that I packed, also after saving and loading them.
@@ -14,6 +16,9 @@ None.
 8. No division into repeats, steps and literals is smaller than a writer's result or a compacted
    sequence.
 9. Neither writing nor compacting expands a run.
+10. Sequences that I saved and laid end to end load as exactly their values, in order, if together
+    they're within my limit.
+11. Input that ends partway through a part is refused.
 
 ## Other rules
 - Smallest is by this package's own format. Between divisions of equal size, either will do.
@@ -27,8 +32,8 @@ None.
   bytes is an unknown code. To read those, load them as u32 or u64.
 - A reader that fails on an unknown code has moved past that value, and can go on.
 - Skipping past the end stops at the end, and `skip` returns how many values it passed.
-- Loading accepts input that's larger than it need be, such as padded varints, and refuses bytes
-  after the last stretch.
+- Loading accepts input that's larger than it need be, such as padded varints. `from_bytes` refuses
+  bytes after the last stretch, and `from_parts` takes them as the next part.
 - Saved bytes record the width but not the type, so they load as any type of that width.
 - A writer refuses a negative count, a given value whose code is too wide, and anything that would
   take it past 2^56 values. A refused call adds nothing, and a count of zero is never refused.
@@ -38,3 +43,12 @@ None.
   whether a step reached it or a packed sequence held it, is kept, and is reported when it's read.
 - Taking a result leaves the writer as it was, and later writing doesn't change that result.
 - A writer's memory, and the time to take a result, grow with that result's saved size.
+- Loading parts gives the bytes that joining them in order would. No bytes are an empty sequence,
+  and an empty part may come anywhere.
+- Each part is checked as if it were alone, and only then counted toward the limit. The first that
+  fails either check refuses the whole input, so a half-written part is damaged even if it would have
+  taken the log over the limit.
+- Damage is reported at the byte where its part begins, and the bytes before that always load.
+- For parts, `OverLimit` counts the values up to the end of the refused part, which may be over 2^56.
+- An unknown code in a part is reported when it's read, with its position in the whole sequence.
+- Loading parts takes time and memory in proportion to the bytes, however many parts there are.
