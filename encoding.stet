@@ -226,6 +226,28 @@ pub fn from_bytes(bytes: [u8], width: Width, max_values: Size) -> Encoding fails
   claim never panics
   claim terminates
 
+  (encoding, end) = load_first(bytes, width, max_values)
+  if end < bytes.size { fail :damaged(end) }
+  encoding
+}
+
+// Loads the encoding that the bytes begin with, and returns the offset of its end too.
+fn load_first(bytes: [u8], width: Width, max_values: Size) -> (Encoding, Size) fails Refusal {
+  claim if succeeds { result.0.size <= max_values and result.0.width == width }
+  claim if succeeds { 0 < result.1 <= bytes.size }
+  claim every original: Encoding {
+    if original.is_saved_as(bytes, width) {
+      if original.size <= max_values {
+        succeeds and result.0.sketches == original.sketches and result.1 == bytes.size
+      } else {
+        fails :over_limit(_)
+      }
+    }
+  }
+
+  claim never panics
+  claim terminates
+
   prove every original: Encoding {
     if original.is_saved_as(bytes, width) { has_preamble(bytes, original) }
   } by {
@@ -267,8 +289,7 @@ pub fn from_bytes(bytes: [u8], width: Width, max_values: Size) -> Encoding fails
     }
   }
 
-  if offset < bytes.size { fail :damaged(offset) }
-  encoding
+  (encoding, offset)
 }
 
 pub fn Encoding.to_bytes(self) -> List<u8> {
