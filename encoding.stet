@@ -194,9 +194,12 @@ fn Encoding.divided_as(self, pieces: [plan.Piece]) -> Encoding {
 }
 
 pub data WrongWidth { found: u8, expected: Width }
-pub data OverLimit { size: Size, max_values: Size }
 
-// `damaged` has the offset of the first part that's missing, impossible or left over.
+// For parts, `size` counts up to the end of the one that's refused, and so may be beyond a Size.
+pub data OverLimit { size: Int, max_values: Size }
+
+// `damaged` has the offset of the first thing that's missing, impossible or left over. For parts,
+// it has the offset where the damaged one begins.
 pub type Refusal = wrong_width(WrongWidth) | over_limit(OverLimit) | damaged(Size)
 
 Refusal is Shown {
@@ -229,6 +232,32 @@ pub fn from_bytes(bytes: [u8], width: Width, max_values: Size) -> Encoding fails
   (encoding, end) = load_first(bytes, width, max_values)
   if end < bytes.size { fail :damaged(end) }
   encoding
+}
+
+// Loads encodings that were saved end to end, and joins them in order.
+pub fn from_parts(bytes: [u8], width: Width, max_values: Size) -> Encoding fails Refusal {
+  claim if succeeds { result.size <= max_values and result.width == width }
+  claim never panics
+  claim terminates
+
+  var joined = Encoding { width }, offset: Size = 0
+  while offset < bytes.size {
+    // A part gets the whole limit, as it would alone, so that a half-written one is always damaged.
+    (next, length) = load_first(bytes[offset..], width, max_values) catch refusal {
+      fail match refusal {
+        :damaged(_) => Refusal.damaged(offset)
+        :over_limit(e) => :over_limit(OverLimit { size: joined.size + e.size, max_values })
+        :wrong_width(_) => refusal
+      }
+    }
+
+    size = joined.size + next.size
+    if size > max_values { fail :over_limit(OverLimit { size, max_values }) }
+    joined.append(next)
+    offset += length
+  }
+
+  joined
 }
 
 // Loads the encoding that the bytes begin with, and returns the offset of its end too.

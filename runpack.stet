@@ -146,7 +146,7 @@ NegativeCount is Shown {
   }
 }
 
-// Why `from_bytes` refused its input.
+// Why `from_bytes` or `from_parts` refused its input.
 pub type Refusal = encoding.Refusal
 pub type WrongWidth = encoding.WrongWidth
 pub type OverLimit = encoding.OverLimit
@@ -209,6 +209,17 @@ pub fn from_bytes<T: Packable>(bytes: [u8], max_values: Size) -> Packed<T> fails
   claim terminates
 
   Packed { encoding: encoding.from_bytes(bytes, T.width, max_values) }
+}
+
+// Loads any number of saved sequences that were laid end to end, as if they were joined in order.
+// Each is checked as `from_bytes` would, and together they can't have more than `max_values`.
+// Damage is reported at the byte where its part begins, so the bytes before that can be loaded.
+pub fn from_parts<T: Packable>(bytes: [u8], max_values: Size) -> Packed<T> fails Refusal {
+  claim if succeeds { result.size() <= max_values }
+  claim never panics
+  claim terminates
+
+  Packed { encoding: encoding.from_parts(bytes, T.width, max_values) }
 }
 
 // The number of values.
