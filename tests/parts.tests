@@ -1,5 +1,9 @@
 import codec
-import runpack { OverLimit, UnknownCode, WrongWidth, from_bytes, from_parts, max_size }
+import runpack {
+  OverLimit, Packed, Refusal, UnknownCode, WrongWidth, from_bytes, from_parts, max_size,
+}
+import ./model
+import ./raw { Raw, codes_in, packed_codes }
 
 const limit = 1_000_000
 
@@ -89,4 +93,117 @@ test "parts with more values than the format holds are over every limit" {
     and e.size == max_size + 3
   expect from_parts<u8>(most + most, max_size) fails :over_limit(e) and e.size == 2 * max_size
   expect from_parts<u8>(three_sevens + most, 10) fails :over_limit(e) and e.size == max_size + 3
+}
+
+// Cuts the codes anywhere, so that parts are often empty or lone values, or carry on the one
+// before.
+fn cut_up<n>(codes: [u64], lengths: [u8]) -> List<Packed<Raw<n>>> {
+  var parts = List<Packed<Raw<n>>>(), rest = codes
+  for length in lengths {
+    front = rest.first_items(if length < 128 { length % 3 } else { length % 40 })
+    parts.push(packed_codes<n>(front))
+    rest = rest[front.size..]
+  }
+
+  parts + [packed_codes<n>(rest)]
+}
+
+// Each cut loads the parts before it again. test/large.stet loads millions of parts.
+type Lengths = List<u8> where it.size <= 40
+
+fn check_parts<n>(seed: u32, lengths: [u8]) {
+  codes = model.sample(seed, n, 8, 40)
+  var file = List<u8>(), joined = packed_codes<n>([])
+  for hour in cut_up<n>(codes, lengths) {
+    start = file.size
+    file.extend(hour.to_bytes())
+    for end in start + 1..file.size {
+      expect from_parts<Raw<n>>(file[..end], codes.size) fails :damaged(at) and at == start
+    }
+
+    joined = joined.join(hour)
+    expect from_parts<Raw<n>>(file, joined.size()).to_bytes() == joined.to_bytes()
+  }
+
+  expect codes_in(from_parts<Raw<n>>(file, codes.size)) == codes
+  expect from_parts<Raw<n>>(file, codes.size - 1) fails :over_limit(e) and e.size == codes.size
+}
+
+test "at every width, parts load as their join, and a cut inside one is refused" (
+  seed: u32,
+  lengths: Lengths,
+) {
+  check_parts<1>(seed, lengths)
+  check_parts<2>(seed, lengths)
+  check_parts<3>(seed, lengths)
+  check_parts<4>(seed, lengths)
+  check_parts<5>(seed, lengths)
+  check_parts<6>(seed, lengths)
+  check_parts<7>(seed, lengths)
+  check_parts<8>(seed, lengths)
+}
+
+type Outcome = loaded(List<u8>) | refused(Refusal)
+
+// The ticket's rules, by the older calls alone. A part is the shortest input that `from_bytes`
+// takes.
+fn load_one_by_one<n>(bytes: [u8], max_values: Size) -> Packed<Raw<n>> fails Refusal {
+  var joined = from_bytes<Raw<n>>([u8(n), 0], 0), start = 0
+  for end in 1..=bytes.size {
+    alone = from_bytes<Raw<n>>(bytes[start..end], max_values) catch refusal {
+      match refusal {
+        :damaged(_) => if end < bytes.size { continue } else { fail :damaged(start) }
+        :over_limit(e) => fail :over_limit(OverLimit { size: joined.size() + e.size, max_values })
+        :wrong_width(_) => fail refusal
+      }
+    }
+
+    size = joined.size() + alone.size()
+    if size > max_values { fail :over_limit(OverLimit { size, max_values }) }
+    joined = joined.join(alone) catch _ { panic("the two are within the limit") }
+    start = end
+  }
+
+  joined
+}
+
+fn check_loading<n>(bytes: [u8], max_values: Size) {
+  found = Outcome.loaded(from_parts<Raw<n>>(bytes, max_values).to_bytes()) catch e { :refused(e) }
+  expected = Outcome.loaded(load_one_by_one<n>(bytes, max_values).to_bytes()) catch e {
+    :refused(e)
+  }
+
+  expect found == expected
+  if found is :refused(:damaged(at)) { expect from_parts<Raw<n>>(bytes[..at], max_values) succeeds }
+}
+
+fn check_damage<n>(seed: u32, byte: u8, max_values: Size) {
+  saved =
+    cut_up<n>(model.sample(seed, n, 4, 5), [byte % 3, 2, 125]).flat_map(hour => hour.to_bytes())
+  for at in 0..=saved.size {
+    (before, after) = (saved[..at], saved[at..])
+    check_loading<n>(before, max_values)
+    check_loading<n>(concat([before, [byte], after]), max_values)
+    check_loading<n>(concat([before, saved]), max_values)
+    if not after.is_empty() {
+      check_loading<n>(concat([before, [byte], after[1..]]), max_values)
+    }
+  }
+}
+
+test "each part of damaged input is read or refused as it would be alone" (seed: u32, byte: u8) {
+  max_values = each(6, 100)
+  check_damage<1>(seed, byte, max_values)
+  check_damage<3>(seed, byte, max_values)
+  check_damage<8>(seed, byte, max_values)
+}
+
+test "parts that are larger than they need be load as their join too" {
+  padded = hex("01 83 00 89 00 07 00")
+  divided = hex("01 02 00 07 00 07")
+  expect from_parts<u8>(padded + divided + padded, limit).to_bytes()
+    == from_bytes<u8>(padded, 3)
+      .join(from_bytes<u8>(divided, 2))
+      .join(from_bytes<u8>(padded, 3))
+      .to_bytes()
 }
