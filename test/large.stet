@@ -62,7 +62,17 @@ fn measure(shape: Str, values: [u32]) {
   timed("append to a writer", () => carried_on.append(rejoined))
   check(carried_on.to_packed().byte_size() == bytes.size)
 
+  measure_parts("load parts of 3,600", values, 3600)
+  measure_parts("load parts of 1", values, 1)
+
   Console.print("  {4 * values.size} bytes were packed in {bytes.size}")
+}
+
+// If each part cost as much as those before it, millions of them would need hours.
+fn measure_parts(label: Str, values: [u32], part_size: Int) {
+  var file = List<u8>()
+  for chunk in values.chunks(part_size) { file.extend(runpack.pack(chunk).to_bytes()) }
+  check(timed(label, () => runpack.from_parts<u32>(file, values.size)).unpack() == values)
 }
 
 // Two noisy readings and then a year of equal ones, one a second. If taking a result went through

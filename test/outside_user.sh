@@ -55,6 +55,7 @@ fn works<T: Packable + Equal + Copy>(values: [T]) -> Bool {
     and writer.to_packed().compacted().unpack() == values + values + values
     and packed.count(values[0]) == 1
     and front.join(back).unpack() == values
+    and runpack.from_parts<T>(front.to_bytes() + back.to_bytes(), 2).unpack() == values
 }
 
 fn main() {
