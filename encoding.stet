@@ -403,7 +403,9 @@ fn Encoding.extend_last(edit self, next: Stretch) -> Bool {
   claim never panics
 
   if @size == 0 { return false }
-  last = @locate(@size - 1)
+
+  // Starting at the last mark, with no search, keeps many appends linear in their number.
+  last = @locate_from(@stretch_at(@marks[@marks.size - 1]), @size - 1)
   offset = last.offset
   var rewritten = List<u8>()
 
