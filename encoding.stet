@@ -46,6 +46,11 @@ pub spec fn Encoding.is_saved_as(self, bytes: [u8], width: Width) -> Bool {
   @width == width and @saved() == bytes
 }
 
+// Whether the bytes are what it's saved as, though they may stop short of its end or go on past it.
+spec fn Encoding.agrees_with(self, bytes: [u8], width: Width) -> Bool {
+  @width == width and (bytes.is_prefix_of(@saved()) or @saved().is_prefix_of(bytes))
+}
+
 pub spec fn Encoding.is_smallest(self) -> Bool {
   every other: Encoding {
     if other.width == @width and other.codes() == @codes() { @saved().size <= other.saved().size }
@@ -216,6 +221,7 @@ Refusal is Shown {
 // Input that's larger than it need be is accepted, since slices and joins can be.
 pub fn from_bytes(bytes: [u8], width: Width, max_values: Size) -> Encoding fails Refusal {
   claim if succeeds { result.size <= max_values and result.width == width }
+  claim if fails :over_limit(e) { 0 <= e.size <= max_count }
   claim every original: Encoding {
     if original.is_saved_as(bytes, width) {
       if original.size <= max_values {
@@ -264,10 +270,13 @@ pub fn from_parts(bytes: [u8], width: Width, max_values: Size) -> Encoding fails
 fn load_first(bytes: [u8], width: Width, max_values: Size) -> (Encoding, Size) fails Refusal {
   claim if succeeds { result.0.size <= max_values and result.0.width == width }
   claim if succeeds { 0 < result.1 <= bytes.size }
+  claim if fails :over_limit(e) { 0 <= e.size <= max_count }
   claim every original: Encoding {
-    if original.is_saved_as(bytes, width) {
-      if original.size <= max_values {
-        succeeds and result.0.sketches == original.sketches and result.1 == bytes.size
+    if original.agrees_with(bytes, width) {
+      if bytes.size < original.saved().size {
+        fails and if original.size <= max_values { fails :damaged(_) }
+      } else if original.size <= max_values {
+        succeeds and result.0.sketches == original.sketches and result.1 == original.saved().size
       } else {
         fails :over_limit(_)
       }
@@ -278,7 +287,7 @@ fn load_first(bytes: [u8], width: Width, max_values: Size) -> (Encoding, Size) f
   claim terminates
 
   prove every original: Encoding {
-    if original.is_saved_as(bytes, width) { has_preamble(bytes, original) }
+    if original.agrees_with(bytes, width) { has_preamble(bytes, original) }
   } by {
     preamble_reads_back(bytes, original)
   }
@@ -293,14 +302,14 @@ fn load_first(bytes: [u8], width: Width, max_values: Size) -> (Encoding, Size) f
 
   var encoding = Encoding { width }, offset: Size = body_offset
   prove every original: Encoding {
-    if original.is_saved_as(bytes, width) { is_loaded_up_to(bytes, offset, [], original) }
+    if original.agrees_with(bytes, width) { is_loaded_up_to(bytes, offset, [], original) }
   } by {
     loading_goes_on(bytes, offset, [], original)
   }
 
   while encoding.size < size {
     invariant every original: Encoding {
-      if original.is_saved_as(bytes, width) {
+      if original.agrees_with(bytes, width) {
         is_loaded_up_to(bytes, offset, encoding.sketches, original)
       }
     }
@@ -310,7 +319,7 @@ fn load_first(bytes: [u8], width: Width, max_values: Size) -> (Encoding, Size) f
     encoding.push(next)
     offset = end_offset
     prove every original: Encoding {
-      if original.is_saved_as(bytes, width) {
+      if original.agrees_with(bytes, width) {
         is_loaded_up_to(bytes, offset, encoding.sketches, original)
       }
     } by {

@@ -164,25 +164,38 @@ proof fn is_a_piece(codes: [u64], start: Int, sketch: Sketch) {
   }
 }
 
-// Whether the bytes begin with this encoding's width and size, and its body comes next.
+spec fn Encoding.body_offset(self) -> Int { 1 + leb128.encoding(@size).size }
+
+// Whether the bytes begin with this encoding's width and size, or with as much as they have room
+// for.
 spec fn has_preamble(bytes: [u8], original: Encoding) -> Bool {
-  bytes.size > 1
-    and bytes[0] == original.width
-    and leb128.first(bytes[1..]) == original.size
-    and leb128.end(bytes[1..], 0) > 0
-    and 1 + leb128.end(bytes[1..], 0) == bytes.size - original.body.size
+  if bytes.size == 0 { return true }
+  bytes[0] == original.width
+    and if bytes.size < original.body_offset() {
+      leb128.end(bytes[1..], 0) == 0
+    } else {
+      leb128.first(bytes[1..]) == original.size
+        and 1 + leb128.end(bytes[1..], 0) == original.body_offset()
+    }
 }
 
 proof fn preamble_reads_back(bytes: [u8], original: Encoding) {
-  require original.saved() == bytes
+  require original.agrees_with(bytes, original.width)
 
   claim has_preamble(bytes, original)
+
+  if bytes.size >= original.body_offset() {
+    leb128.reads_back(bytes[1..], u64(original.size))
+  } else if bytes.size > 0 {
+    stretch.cut_varint_has_no_end(bytes[1..], original.size)
+  }
 }
 
 // Whether `loaded` is the first of the original's stretches, and `offset` is where they end.
 spec fn is_first_part(bytes: [u8], offset: Int, loaded: [Sketch], original: Encoding) -> Bool {
   loaded.is_prefix_of(original.sketches)
-    and offset == bytes.size - original.body.size + bytes_of(loaded).size
+    and offset == original.body_offset() + bytes_of(loaded).size
+    and offset <= bytes.size
 }
 
 // The same, and also what loading will find at that offset.
@@ -191,16 +204,19 @@ spec fn is_loaded_up_to(bytes: [u8], offset: Size, loaded: [Sketch], original: E
     and if codes_of(loaded).size < original.size {
       original.sketches.get(loaded.size) is some(next)
         and codes_of(loaded).size + next.count <= original.size
-        and stretch.read(bytes, offset, original.width) is some((found, end_offset))
-        and found.sketch() == next
-        and end_offset == offset + next.bytes().size
+        and offset + next.bytes().size <= original.saved().size
+        and if stretch.read(bytes, offset, original.width) is some((found, end_offset)) {
+          found.sketch() == next and end_offset == offset + next.bytes().size
+        } else {
+          bytes.size < offset + next.bytes().size
+        }
     } else {
-      loaded == original.sketches and offset == bytes.size
+      loaded == original.sketches and offset == original.saved().size
     }
 }
 
 proof fn loading_goes_on(bytes: [u8], offset: Size, loaded: [Sketch], original: Encoding) {
-  require original.saved() == bytes,
+  require original.agrees_with(bytes, original.width),
     bytes.size <= 1 << 48,
     is_first_part(bytes, offset, loaded, original)
 
@@ -211,7 +227,12 @@ proof fn loading_goes_on(bytes: [u8], offset: Size, loaded: [Sketch], original: 
   if start < original.size {
     next = original.sketches[loaded.size]
     is_in_place(original.sketches, original.width, start, bytes_of(loaded).size, next)
-    stretch.reads_back(bytes, offset, next)
+    prove appears_at(original.saved(), next.bytes(), offset)
+    if offset + next.bytes().size <= bytes.size {
+      stretch.reads_back(bytes, offset, next)
+    } else {
+      stretch.cut_is_not_read(bytes, offset, next)
+    }
   }
 }
 

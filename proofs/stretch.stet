@@ -163,6 +163,48 @@ pub proof fn reads_back(bytes: [u8], offset: Size, saved: Sketch) {
   }
 }
 
+// If the bytes end partway through a stretch, `read` finds none there.
+pub proof fn cut_is_not_read(bytes: [u8], offset: Size, saved: Sketch) {
+  require offset <= bytes.size <= 1 << 48,
+    bytes.size < offset + saved.bytes().size,
+    bytes[offset..].is_prefix_of(saved.bytes())
+
+  claim read(bytes, offset, saved.width) is none
+
+  width = saved.width
+  header = (saved.count - 1) * 4 + Int(saved.kind())
+  at = offset + leb128.encoding(header).size
+  prove saved.bytes() == leb128.encoding(header) + saved.payload() by { unfold saved.bytes() }
+  if bytes.size < at {
+    cut_varint_has_no_end(bytes[offset..], header)
+  } else {
+    leb128.reads_back(bytes[offset..], u64(header))
+    if saved.run is some(run) and at + width <= bytes.size {
+      cut_varint_has_no_end(bytes[at + width..], Int(to_zigzag(run.step, width)))
+    }
+  }
+}
+
+pub proof fn cut_varint_has_no_end(cut: [u8], number: Int) {
+  require number >= 0,
+    cut.is_prefix_of(leb128.encoding(number)),
+    cut.size < leb128.encoding(number).size
+
+  claim leb128.end(cut, 0) == 0 by { unfold leb128.end 11 }
+
+  varint_goes_on(number)
+}
+
+// Each byte of a varint but its last says that another follows.
+proof fn varint_goes_on(number: Int) {
+  require number >= 0
+
+  claim every i in 0..leb128.encoding(number).size - 1 { leb128.encoding(number)[i] >= 128 }
+  decreases number
+
+  if number >= 128 { varint_goes_on(number / 128) }
+}
+
 proof fn stored_codes_join(a: [u8], a_count: Int, b: [u8], b_count: Int, width: Width) {
   require 0 <= a_count, a.size == a_count * width, 0 <= b_count, b_count * width <= b.size
 
