@@ -57,6 +57,26 @@ pub spec fn Encoding.is_smallest(self) -> Bool {
   }
 }
 
+pub spec fn all_codes(parts: [Encoding]) -> List<u64> { parts.flat_map(each => each.codes()) }
+
+pub spec fn all_saved(parts: [Encoding]) -> List<u8> { parts.flat_map(each => each.saved()) }
+
+// Whether these, saved end to end, begin with the bytes.
+pub spec fn begin_with(parts: [Encoding], bytes: [u8], width: Width) -> Bool {
+  (every each in parts { each.width == width }) and bytes.is_prefix_of(all_saved(parts))
+}
+
+pub spec fn are_saved_as(parts: [Encoding], bytes: [u8], width: Width) -> Bool {
+  begin_with(parts, bytes, width) and bytes.size == all_saved(parts).size
+}
+
+// Whether the bytes end partway through the last of these.
+pub spec fn are_cut_to(parts: [Encoding], bytes: [u8], width: Width) -> Bool {
+  begin_with(parts, bytes, width)
+    and parts.size > 0
+    and all_saved(parts[..parts.size - 1]).size < bytes.size < all_saved(parts).size
+}
+
 spec fn codes_of(sketches: [Sketch]) -> List<u64> {
   last = sketches.last() else return []
   codes_of(sketches[..sketches.size - 1]) + last.codes()
@@ -243,11 +263,43 @@ pub fn from_bytes(bytes: [u8], width: Width, max_values: Size) -> Encoding fails
 // Loads encodings that were saved end to end, and joins them in order.
 pub fn from_parts(bytes: [u8], width: Width, max_values: Size) -> Encoding fails Refusal {
   claim if succeeds { result.size <= max_values and result.width == width }
+  claim every originals: List<Encoding> {
+    if are_saved_as(originals, bytes, width) {
+      if all_codes(originals).size <= max_values {
+        succeeds and result.codes() == all_codes(originals)
+      } else {
+        fails :over_limit(_)
+      }
+    }
+  }
+
+  claim every originals: List<Encoding> {
+    if are_cut_to(originals, bytes, width) {
+      whole = originals[..originals.size - 1]
+      fails
+        and if all_codes(whole).size <= max_values and originals[whole.size].size <= max_values {
+          fails :damaged(at) and at == all_saved(whole).size
+        }
+    }
+  }
+
   claim never panics
   claim terminates
 
   var joined = Encoding { width }, offset: Size = 0
+  spec var done = 0
   while offset < bytes.size {
+    invariant joined.width == width and joined.size <= max_values and offset <= bytes.size
+    invariant every originals: List<Encoding> {
+      if begin_with(originals, bytes, width) { are_loaded(originals, done, offset, joined.codes()) }
+    }
+
+    prove every originals: List<Encoding> {
+      if begin_with(originals, bytes, width) { has_next(originals, done, bytes, offset, width) }
+    } by {
+      next_part_follows(originals, done, bytes, offset, width)
+    }
+
     // A part gets the whole limit, as it would alone, so that a half-written one is always damaged.
     (next, length) = load_first(bytes[offset..], width, max_values) catch refusal {
       fail match refusal {
@@ -261,6 +313,7 @@ pub fn from_parts(bytes: [u8], width: Width, max_values: Size) -> Encoding fails
     if size > max_values { fail :over_limit(OverLimit { size, max_values }) }
     joined.append(next)
     offset += length
+    spec done += 1
   }
 
   joined

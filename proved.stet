@@ -1,6 +1,6 @@
 // The rules that take several calls, in terms of a user's own values.
 
-import ./runpack { Packable, Packed, Writer, from_bytes, pack }
+import ./runpack { Packable, Packed, Writer, from_bytes, from_parts, pack }
 
 // What Packable asks of a type: a value's code fits in the width, and leads back to that value.
 pub spec fn is_mapped_well<T: Packable>(value: T) -> Bool {
@@ -56,6 +56,21 @@ pub proof fn saved_values_come_back<T: Packable>(values: [T], limit: Size) {
   claim identical(from_bytes<T>(pack(values).to_bytes(), limit).unpack(), values)
 }
 
+// However these values were shared out among the parts, they load again in order.
+pub proof fn values_saved_in_parts_come_back<T: Packable>(
+  parts: [Packed<T>],
+  values: [T],
+  bytes: [u8],
+  limit: Size,
+) {
+  require values.size <= limit,
+    every value in values { is_mapped_well(value) },
+    runpack.all_codes(parts) == values.map(value => value.to_code()),
+    runpack.all_saved(parts) == bytes
+
+  claim identical(from_parts<T>(bytes, limit).unpack(), values)
+}
+
 // However a writer was given these values, it returns them, in as many bytes as `pack` would.
 pub proof fn writing_matches_packing<T: Packable>(writer: Writer<T>, values: [T]) {
   require every value in values { is_mapped_well(value) },
@@ -67,6 +82,12 @@ pub proof fn writing_matches_packing<T: Packable>(writer: Writer<T>, values: [T]
 
 pub proof fn unpacking_keeps_to_the_limit<T: Packable>(bytes: [u8], limit: Size) {
   claim if from_bytes<T>(bytes, limit) returns loaded and loaded.unpack() returns values {
+    values.size <= limit
+  }
+}
+
+pub proof fn unpacking_parts_keeps_to_the_limit<T: Packable>(bytes: [u8], limit: Size) {
+  claim if from_parts<T>(bytes, limit) returns loaded and loaded.unpack() returns values {
     values.size <= limit
   }
 }

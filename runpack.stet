@@ -9,6 +9,8 @@ pub module
 must not panic
 must terminate
 
+part proofs/runpack
+
 import ./encoding { Encoding, Located }
 import ./recording { Recording }
 import ./stretch { Run }
@@ -166,6 +168,15 @@ pub spec fn Packed.is_smallest(self) -> Bool {
   }
 }
 
+pub spec fn all_codes<T: Packable>(parts: [Packed<T>]) -> List<u64> {
+  parts.flat_map(each => each.codes())
+}
+
+// The bytes of several sequences, saved end to end.
+pub spec fn all_saved<T: Packable>(parts: [Packed<T>]) -> List<u8> {
+  parts.flat_map(each => each.saved())
+}
+
 // Returns the smallest encoding of the values, in time that's linear in their number.
 pub fn pack<T: Packable>(values: [T]) -> Packed<T> fails CodeTooWide {
   claim fails == any value in values { value.to_code() > stretch.max_code(T.width) }
@@ -217,6 +228,36 @@ pub fn from_bytes<T: Packable>(bytes: [u8], max_values: Size) -> Packed<T> fails
 // Damage is reported at the byte where its part begins, so the bytes before that can be loaded.
 pub fn from_parts<T: Packable>(bytes: [u8], max_values: Size) -> Packed<T> fails Refusal {
   claim if succeeds { result.size() <= max_values }
+
+  // What was saved end to end loads as exactly its codes, unless it's over the limit.
+  claim every parts: List<Packed<T>> {
+    if all_saved(parts) == bytes {
+      if all_codes(parts).size <= max_values {
+        succeeds and result.codes() == all_codes(parts)
+      } else {
+        fails :over_limit(_)
+      }
+    }
+  } by {
+    encodings_match(parts)
+  }
+
+  // Bytes that end partway through the last part are refused, as damaged where that part begins
+  // unless the limit refuses them first.
+  claim every parts: List<Packed<T>> {
+    if parts.last() is some(last) and bytes.is_prefix_of(all_saved(parts)) {
+      whole = parts[..parts.size - 1]
+      if all_saved(whole).size < bytes.size < all_saved(parts).size {
+        fails
+          and if all_codes(whole).size <= max_values and last.size() <= max_values {
+            fails :damaged(at) and at == all_saved(whole).size
+          }
+      }
+    }
+  } by {
+    encodings_match(parts)
+  }
+
   claim never panics
   claim terminates
 

@@ -251,3 +251,49 @@ proof fn follows_prefix(prefix: [Sketch], sketches: [Sketch]) {
 
   if prefix.size < sketches.size { follows_prefix(prefix, sketches[..sketches.size - 1]) }
 }
+
+// Whether the first `done` of the parts end at this offset, and have these codes.
+spec fn are_loaded(parts: [Encoding], done: Int, offset: Int, codes: [u64]) -> Bool {
+  0 <= done <= parts.size
+    and offset == all_saved(parts[..done]).size
+    and codes == all_codes(parts[..done])
+}
+
+// Whether another part begins at this offset, and how it stands to the whole log.
+spec fn has_next(parts: [Encoding], done: Int, bytes: [u8], offset: Size, width: Width) -> Bool {
+  next = parts.get(done) else return false
+  (through, whole) = (parts[..done + 1], parts[..parts.size - 1])
+  offset <= bytes.size
+    and next.agrees_with(bytes[offset..], width)
+    and all_saved(through).size == offset + next.saved().size
+    and all_codes(through) == all_codes(parts[..done]) + next.codes()
+    and all_saved(through).size <= all_saved(parts).size
+    and all_codes(through).size <= all_codes(parts).size
+    and if done < whole.size {
+      all_saved(through).size <= all_saved(whole).size
+        and all_codes(through).size <= all_codes(whole).size
+    } else {
+      through == parts
+    }
+}
+
+proof fn next_part_follows(parts: [Encoding], done: Int, bytes: [u8], offset: Size, width: Width) {
+  require begin_with(parts, bytes, width),
+    0 <= done <= parts.size,
+    offset == all_saved(parts[..done]).size,
+    offset < bytes.size
+
+  claim has_next(parts, done, bytes, offset, width)
+
+  parts_divide(parts, done)
+  parts_divide(parts, done + 1)
+  parts_divide(parts[..done + 1], done)
+  if done < parts.size - 1 { parts_divide(parts[..parts.size - 1], done + 1) }
+}
+
+proof fn parts_divide(parts: [Encoding], at: Int) {
+  require 0 <= at <= parts.size
+
+  claim all_saved(parts) == all_saved(parts[..at]) + all_saved(parts[at..])
+  claim all_codes(parts) == all_codes(parts[..at]) + all_codes(parts[at..])
+}
