@@ -289,7 +289,6 @@ pub fn from_parts(bytes: [u8], width: Width, max_values: Size) -> Encoding fails
   var joined = Encoding { width }, offset: Size = 0
   spec var done = 0
   while offset < bytes.size {
-    invariant joined.width == width and joined.size <= max_values and offset <= bytes.size
     invariant every originals: List<Encoding> {
       if begin_with(originals, bytes, width) { are_loaded(originals, done, offset, joined.codes()) }
     }

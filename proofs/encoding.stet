@@ -184,9 +184,7 @@ proof fn preamble_reads_back(bytes: [u8], original: Encoding) {
 
   claim has_preamble(bytes, original)
 
-  if bytes.size >= original.body_offset() {
-    leb128.reads_back(bytes[1..], u64(original.size))
-  } else if bytes.size > 0 {
+  if 0 < bytes.size < original.body_offset() {
     stretch.cut_varint_has_no_end(bytes[1..], original.size)
   }
 }
@@ -227,7 +225,6 @@ proof fn loading_goes_on(bytes: [u8], offset: Size, loaded: [Sketch], original: 
   if start < original.size {
     next = original.sketches[loaded.size]
     is_in_place(original.sketches, original.width, start, bytes_of(loaded).size, next)
-    prove appears_at(original.saved(), next.bytes(), offset)
     if offset + next.bytes().size <= bytes.size {
       stretch.reads_back(bytes, offset, next)
     } else {
@@ -285,9 +282,6 @@ proof fn next_part_follows(parts: [Encoding], done: Int, bytes: [u8], offset: Si
 
   claim has_next(parts, done, bytes, offset, width)
 
-  parts_divide(parts, done)
-  parts_divide(parts, done + 1)
-  parts_divide(parts[..done + 1], done)
   if done < parts.size - 1 { parts_divide(parts[..parts.size - 1], done + 1) }
 }
 

@@ -174,14 +174,10 @@ pub proof fn cut_is_not_read(bytes: [u8], offset: Size, saved: Sketch) {
   width = saved.width
   header = (saved.count - 1) * 4 + Int(saved.kind())
   at = offset + leb128.encoding(header).size
-  prove saved.bytes() == leb128.encoding(header) + saved.payload() by { unfold saved.bytes() }
   if bytes.size < at {
     cut_varint_has_no_end(bytes[offset..], header)
-  } else {
-    leb128.reads_back(bytes[offset..], u64(header))
-    if saved.run is some(run) and at + width <= bytes.size {
-      cut_varint_has_no_end(bytes[at + width..], Int(to_zigzag(run.step, width)))
-    }
+  } else if saved.run is some(run) and at + width <= bytes.size {
+    cut_varint_has_no_end(bytes[at + width..], Int(to_zigzag(run.step, width)))
   }
 }
 
