@@ -87,13 +87,65 @@ whole program's peak, which is 0.4 MB with no values.
 | Random flags | 26 MB | 17 ns | 49 MB | 1.9 s | 492 MB |
 
 `push_steps` takes about 20 ns for any count. `to_packed` divides the whole log each time, so on a
-noisy one, call it when you save and not after each value.
+noisy one, call it when you save and not after each value, or save by the hour.
+
+## Saving by the hour
+Give each hour a writer of its own, and add its bytes to the end of one file. `from_parts` loads that
+file as one sequence, which is the same as joining the parts in order.
+
+```stet
+import io
+import local/runpack { Packed, Writer }
+
+const path: Path = "pump.log"
+const max_values = 366 * 24 * 3600
+
+fn save_hour(hour: Writer<u32>) {
+  file = io.open_to_write(path)
+  file.add(hour.to_packed().to_bytes())
+  file.sync()
+}
+
+fn load_log() -> Packed<u32> {
+  bytes = io.read(path) catch io.Error { reason: :missing, .. } { [] }
+  runpack.from_parts<u32>(bytes, max_values) catch :damaged(at) {
+    // This is usually a half-written hour. In case it's more, what's cut off is kept.
+    io.save("pump.damaged", bytes[at..])
+    io.save(path, bytes[..at])
+    runpack.from_parts<u32>(bytes[..at], max_values)
+  }
+}
+
+fn main() {
+  Console.print("{load_log().size()} values so far")  // 0 values so far
+  for reading in [u32(7), 7, 9] {
+    var hour = Writer<u32>.new()
+    for _ in 0..3600 { hour.push(reading) }
+    save_hour(hour)
+  }
+
+  Console.print("{load_log().count(7)} sevens")  // 7200 sevens
+}
+```
+
+- Each part is checked as `from_bytes` would check it alone, and the first that's refused refuses the
+  whole input. `damaged` then has the byte where that part begins, and the bytes before it load.
+- **A file that's cut exactly between two parts just loads as a shorter log.** Nothing records how
+  many parts there were. No bytes at all are an empty sequence.
+- After a crash or a failed save, cut off any half-written part before you add another. Otherwise
+  the new bytes may be read as the rest of it, and give wrong values.
+- The limit is on all of the parts together. `OverLimit` counts the values up to the end of the part
+  that went over it.
+
+A year of random u32s in 8,760 parts takes 126 MB, and loads in under 0.1 s with 130 MB more memory.
+A small part takes about 0.1 µs. While a part is being joined, it needs room of its own too.
 
 ## Calls on a packed sequence
 | Call | What it does | Its time grows with |
 |-|-|-|
 | `pack(values)` | Returns the smallest encoding. Fails if a code is wider than its type says. | the values |
 | `from_bytes<T>(bytes, max_values)` | Loads one. Fails if it's damaged, has another width or is over the limit. | the bytes |
+| `from_parts<T>(bytes, max_values)` | Loads any number that were saved end to end, and joins them. Fails in the same ways. | the bytes |
 | `to_bytes()` | Saves it. | the bytes |
 | `size()`, `byte_size()` | The number of values, and of saved bytes. | nothing |
 | `unpack()` | Returns all the values as a list. | the values |
@@ -134,6 +186,10 @@ hostile bytes. The claims are in runpack.stet, and those about several calls are
 - **You get your values back.** `unpack` returns what was packed, also after saving and loading.
   What `to_bytes` wrote always loads, unless it's over the limit. `pack` fails only if a code is too
   wide.
+- **Sequences that were saved end to end load as exactly their values,** in order, unless together
+  they're over the limit.
+- **Such a file is refused if it ends partway through a part.** It's damaged at the byte where that
+  part begins, unless that part, or those before it together, are over the limit.
 - **A fresh encoding is the smallest.** No other series of repeats, steps and literals that stands
   for the same values is saved in fewer bytes than what `pack` returns.
 - **A writer holds exactly what it accepted,** in order, and so does its result. It refuses just the
@@ -147,7 +203,7 @@ hostile bytes. The claims are in runpack.stet, and those about several calls are
   `slice` return none only outside the sequence. A join fails only beyond 2^56 values, and `append`
   then changes nothing.
 - **The limit holds.** Whatever bytes `from_bytes` accepts, neither `unpack` nor a reader then
-  produces more than `max_values` values.
+  produces more than `max_values` values. Nor does `from_parts` ever return more than that.
 - **No call panics or runs forever,** on any input.
 
 Where the proofs stop:
@@ -167,9 +223,12 @@ some seconds. `stet add` still counts a `panic`, and a few guards and loops, whi
 
 ## What's only tested
 - The exact saved bytes of each kind of stretch, and of each built-in type.
-- Input that's cut short, has bytes left over or has another width is refused, and what the
-  failures' messages say.
+- That `from_bytes` refuses input that's cut short, has bytes left over or has another width, and
+  what the failures' messages say.
 - Which other damaged bytes are refused, and what the rest stand for, against a separate decoder.
+- What `from_parts` returns saves as the same bytes as a join of the parts, with its long runs
+  unexpanded. A part that's damaged in other ways than a cut, or has another width, is refused as it
+  would be alone, and the bytes before a damaged one load. What `OverLimit` counts.
 - Loading, refusing, `get`, skipping, counting, slicing and joining leave a run of 2^50 values
   unexpanded, at every width.
 - Writing and compacting leave runs of 2^47 values unexpanded, at every width. A run that arrives a

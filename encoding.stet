@@ -299,7 +299,7 @@ pub fn from_parts(bytes: [u8], width: Width, max_values: Size) -> Encoding fails
       next_part_follows(originals, done, bytes, offset, width)
     }
 
-    // A part gets the whole limit, as it would alone, so that a half-written one is always damaged.
+    // A part gets the whole limit, and not what's left of it, to be refused as it would be alone.
     (next, length) = load_first(bytes[offset..], width, max_values) catch refusal {
       fail match refusal {
         :damaged(_) => Refusal.damaged(offset)
