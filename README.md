@@ -180,33 +180,38 @@ header, `(count - 1) * 4 + kind`, which takes one byte for up to 32 values and t
 There's no checksum, so a changed byte can give other values. Input that's cut short is refused.
 
 ## What's proved
-These hold for every packed sequence, whether it came from `pack`, a writer, a slice, a join or
-hostile bytes. The claims are in runpack.stet, and those about several calls are in proved.stet.
+The claims are in runpack.stet, and those about several calls are in proved.stet.
 
 - **You get your values back.** `unpack` returns what was packed, also after saving and loading.
   What `to_bytes` wrote always loads, unless it's over the limit. `pack` fails only if a code is too
   wide.
 - **Sequences that were saved end to end load as exactly their values,** in order, unless together
   they're over the limit.
-- **Such a file is refused if it ends partway through a part.** It's damaged at the byte where that
-  part begins, unless that part, or those before it together, are over the limit.
-- **A fresh encoding is the smallest.** No other series of repeats, steps and literals that stands
-  for the same values is saved in fewer bytes than what `pack` returns.
-- **A writer holds exactly what it accepted,** in order, and so does its result. It refuses just the
-  calls described above, with the failure and position described, and then changes nothing.
+- **Such a file is refused if it ends partway through a part.** If it was within the limit before
+  the cut, the refusal is `damaged`, with the byte where that part begins.
+- **What `pack` returns is the smallest.** In this format, no other series of repeats, steps and
+  literals saves the same values in fewer bytes.
+- **A writer holds exactly what it accepted,** in order, and so does its result. It refuses calls
+  exactly as "A live log" says, and a refused call changes nothing.
 - **Compacting changes no code.**
 - **A writer's result and a compacted sequence are the smallest too,** so a writer's result takes as
   many bytes as `pack` does for the same values.
-- **Each call agrees with the plain list.** That covers `size`, `unpack`, `get`, a reader's `next`
-  and `skip`, `count`, `slice`, `join` and `append`. `byte_size` is the size of the saved bytes.
-- **They refuse nothing else.** Reading fails only at a code that `from_code` refuses. `get` and
-  `slice` return none only outside the sequence. A join fails only beyond 2^56 values, and `append`
-  then changes nothing.
+- **Each call agrees with the plain list,** however the sequence was made or loaded. That covers
+  `size`, `unpack`, `get`, a reader's `next` and `skip`, `count`, `slice`, `join` and `append`.
+  `byte_size` is the size of the saved bytes.
+- **Those calls refuse only what they must.** Reading fails only at a code that `from_code` refuses.
+  `get` and `slice` return none only outside the sequence. A join fails only beyond 2^56 values, and
+  `append` then changes nothing.
 - **The limit holds.** Whatever bytes `from_bytes` accepts, neither `unpack` nor a reader then
   produces more than `max_values` values. Nor does `from_parts` ever return more than that.
-- **No call panics or runs forever,** on any input.
+- **No call panics or runs forever,** on any input, even hostile bytes.
 
 Where the proofs stop:
+- Loading gives your values back only if the bytes are unchanged, and you load them as the type that
+  you saved. A changed byte, another type of the same width, or a half-written part with zeros or
+  more parts after it can load as wrong values, with no failure.
+- The package never touches a disk. The example in "Saving by the hour", which writes and cuts a
+  file, is neither proved nor tested.
 - Getting a value back needs its code to fit the width, and `from_code` to undo `to_code`. That's
   proved for the built-in types. For your own it's up to you, and so is that those two methods
   return, and always give the same answer.
@@ -216,7 +221,7 @@ Where the proofs stop:
 - Memory can still run out. `unpack` needs room for every value, so choose a limit that you can hold.
 - `max_values` and `skip`'s count are Sizes, from 0 to `max_size`. An Int outside that range panics
   in your own code, as it's passed, so check one that comes from input with `Size.of`.
-- They show that this version reads what it writes. That the format stays the same is only tested.
+- It's proved that this version reads what it writes. That the format stays the same is only tested.
 
 The package says `must not panic`, so `stet add` and your first release prove that again, which takes
 some seconds. `stet add` still counts a `panic`, and a few guards and loops, which the claims rule out.
