@@ -45,3 +45,34 @@ Each of these was seen, and none breaks a stated rule.
 - Loading, compacting and writing one and four million repeats of seven patterns of parts, some
   after a 20 MB literal. Times grew about in proportion. A noisy year in 8,760 parts loaded in 27 ms.
 - README.md's three programs print what it says. The hourly one also recovers through a link.
+
+## 2027-01-07, at a5d66c8
+A second review, of what the first didn't try. No new bug was found. The bug above, in the hourly
+example, is still there, and its steps give the same result.
+
+### For the owner to decide
+Each of these was seen in the program under "Saving by the hour", and none breaks a stated rule.
+- **It stops saving after 366 days,** and README.md doesn't say what to do then. After 2,928 runs
+  the log is at its limit. The next run saves one more hour, and every later one fails at its start
+  with "there are 31626000 packed values, but max_values is 31622400". The log, of 79 KB, is intact,
+  but the program can't read any of it until its limit is raised.
+- **Damage can look like that full log.** In a log of 300 hours, change the byte at offset 11 from
+  `1c` to `9c`. It fails with "there are 235871264 packed values", and gives no offset to cut at.
+- **Recovery makes private readings public.** If pump.log has mode 600, what's cut off goes to a new
+  pump.damaged with mode 644, under the usual umask.
+
+### What was tried
+- Other builds. 33,000 random logs of 11 types gave the same bytes, values and messages in native,
+  development, JavaScript and Wasm builds. They had runs of up to 2^56 values, and were written,
+  sliced, joined, compacted, counted, skipped, and loaded from whole and changed parts.
+- A user's project, through `stet add`, `stet release` and `stet prove deps`. It had a type that owns
+  text, a type with one value, a sequence packed at build time, a copied reader, and one writer that
+  200 tasks shared.
+- Time and memory of `pack` and a writer on 20 million values of eight shapes, such as floats, many
+  ties, jittery timestamps and runs of 33. They're in line with README.md's figures.
+- 200,000 each of short slices, new readers, joins, appends and refused writes, on one and on 16
+  million values. None took over 0.3 s. A literal that was appended past 2^26 values, where its
+  header grows, stayed exact and smallest.
+- The hourly example with each bit of one hour flipped, with a log cut at each byte of six hours, and
+  with saves that failed partway at a limit on the file's size. It recovered from every cut and
+  failed save with all of its whole hours.
