@@ -211,7 +211,7 @@ Where the proofs stop:
   you saved. A changed byte, another type of the same width, or a half-written part with zeros or
   more parts after it can load as wrong values, with no failure.
 - The package never touches a disk. The example in "Saving by the hour", which writes and cuts a
-  file, is neither proved nor tested.
+  file, is only tested.
 - Getting a value back needs its code to fit the width, and `from_code` to undo `to_code`. That's
   proved for the built-in types. For your own it's up to you, and so is that those two methods
   return, and always give the same answer.
