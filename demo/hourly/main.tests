@@ -1,5 +1,5 @@
 // These run README.md's example of saving by the hour, on a simulated machine.
-import server/scenarios { CommandResult, read_file_bytes, run_command }
+import server/scenarios { CommandResult, main_host, read_file_bytes, run_command, write_file }
 
 const readme: [u8] = embed "../../README.md"
 const source: [u8] = embed "main.stet"
@@ -22,6 +22,27 @@ fn with_log(bytes: [u8], scene: fn()) {
 
 fn log_bytes() -> List<u8> { read_file_bytes("pump.log") else panic("there's a log") }
 
+// Every file but the log, and the hidden one that an interrupted save can leave.
+fn files_aside() -> Map<Text, List<u8>> {
+  var files = main_host().edit_disk(disk => disk.files)
+  files.retain((name, _) => name != "pump.log" and not name.starts_with("."))
+  files
+}
+
+// Runs the example, and checks that it says where it cut the log and where it put the rest.
+fn expect_cut(at: Int, why: Str) {
+  (log, earlier) = (log_bytes(), files_aside())
+  run = run_command("")
+  expect run.exit_code == 0
+
+  new_names = files_aside().keys().filter(name => not earlier.has(name))
+  expect new_names.size == 1
+  expect files_aside()[new_names[0]] == log[at..]
+  expect run.stderr
+    == "pump.log: {why}. Cutting at byte {at}, with the rest kept in {new_names[0]}\n"
+  expect log_bytes() == log[..at] + hours(3)
+}
+
 test "each run adds three hours to the log" with scenarios {
   scenarios.run(main, autostart: false, () => {
     expect run_command("") == CommandResult { stdout: "0 values so far\n7200 sevens\n" }
@@ -34,5 +55,27 @@ test "a half-written hour is cut off before more are added" with scenarios {
   with_log(hours(4)[..each(28..36)], () => {
     expect run_command("").exit_code == 0
     expect log_bytes() == hours(6)
+  })
+}
+
+test "a second recovery keeps what the first one set aside" with scenarios {
+  var log = hours(300)
+  log[13] = 0x71
+  with_log(log, () => {
+    expect run_command("").exit_code == 0
+    write_file("pump.log", log_bytes()[..35])
+    expect run_command("").exit_code == 0
+    expect files_aside().values().map(bytes => bytes.size).sorted() == [8, 2691]
+    expect log_bytes().size == 54
+  })
+}
+
+test "each recovery says why it cut, at which byte, and where the rest is" with scenarios {
+  var log = hours(300)
+  log[13] = 0x71
+  with_log(log, () => {
+    expect_cut(9, "the packed values are damaged at byte 9")
+    write_file("pump.log", log_bytes()[..35])
+    expect_cut(27, "the packed values are damaged at byte 27")
   })
 }
