@@ -1,5 +1,7 @@
 // These run README.md's example of saving by the hour, on a simulated machine.
-import server/scenarios { CommandResult, main_host, read_file_bytes, run_command, write_file }
+import server/scenarios {
+  CommandResult, main_host, power_loss, read_file_bytes, run_command, write_file,
+}
 
 const readme: [u8] = embed "../../README.md"
 const source: [u8] = embed "main.stet"
@@ -77,5 +79,58 @@ test "each recovery says why it cut, at which byte, and where the rest is" with 
     expect_cut(9, "the packed values are damaged at byte 9")
     write_file("pump.log", log_bytes()[..35])
     expect_cut(27, "the packed values are damaged at byte 27")
+  })
+}
+
+// Whether those files are as they were, and each byte of that log is still in it or was set aside.
+fn is_all_kept(log: [u8], earlier: Map<Text, List<u8>>) -> Bool {
+  (now, files) = (log_bytes(), files_aside())
+  earlier.all((name, bytes) => files.get(name) == bytes)
+    and (now.starts_with(log) or files.any((name, rest) => {
+      not earlier.has(name) and log.strip_suffix(rest) is some(front) and now.starts_with(front)
+    }))
+}
+
+type Mishap = cut(u8) | flipped(at: u8, bit: u8) | zeros(u8)
+type Mishaps = List<Mishap> where it.size <= 6
+
+fn Mishap.applied_to(self, take log: List<u8>) -> List<u8> {
+  match self {
+    :cut(count) => log.truncate(max(log.size - count % 20, 0))
+    :flipped(at, bit) => if not log.is_empty() { log[at % log.size] ^= 1 << (bit % 8) }
+    :zeros(count) => log.grow_by(count % 20, 0)
+  }
+
+  log
+}
+
+test "whatever happens to the log between runs, no run loses a byte or cuts in silence" (
+  mishaps: Mishaps,
+) with scenarios {
+  with_log(
+    hours(6),
+    () => for mishap in mishaps {
+      (log, earlier) = (mishap.applied_to(log_bytes()), files_aside())
+      write_file("pump.log", log)
+      run = run_command("")
+      expect is_all_kept(log, earlier)
+      expect files_aside().all((name, _) => earlier.has(name) or run.stderr.contains(name))
+    },
+  )
+}
+
+test "a kill, a power cut or a failing disk during a recovery loses nothing" with scenarios {
+  with_log(hours(4)[..35], () => {
+    expect run_command("").exit_code == 0
+    (log, earlier) = (Mishap.flipped(13, 0).applied_to(log_bytes()), files_aside())
+    write_file("pump.log", log)
+
+    run = simulate(() => run_command(""))
+    expect is_all_kept(log, earlier)
+    if not log_bytes().starts_with(log) { expect run.stderr.contains("Cutting at byte 9,") }
+
+    expect run_command("").exit_code == 0
+    power_loss()
+    expect is_all_kept(log, earlier) and log_bytes().ends_with(hours(3))
   })
 }
