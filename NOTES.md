@@ -19,6 +19,8 @@
 10. Sequences that I saved and laid end to end load as exactly their values, in order, if together
     they're within my limit.
 11. Input that ends partway through a part is refused.
+12. README.md's hourly example never loses an hour that it saved. Its bytes are in the log or were
+    set aside, even if the example is killed while it recovers.
 
 ## Other rules
 - Smallest is by this package's own format. Between divisions of equal size, either will do.

@@ -101,16 +101,27 @@ const path: Path = "pump.log"
 const max_values = 366 * 24 * 3600
 
 fn save_hour(hour: Writer<u32>) {
-  file = io.open_to_write(path)
-  file.add(hour.to_packed().to_bytes())
-  file.sync()
+  var log = io.open_appender(path)
+  log.add(hour.to_packed().to_bytes())
+  log.sync()
+}
+
+// Saves the bytes under a name that no file has yet, and returns it.
+fn set_aside(bytes: [u8]) -> Path {
+  var number = 1
+  while io.exists("{path}.aside.{number}") { number += 1 }
+  name: Path = "{path}.aside.{number}"
+  io.save_new(name, bytes)
+  name
 }
 
 fn load_log() -> Packed<u32> {
   bytes = io.read(path) catch io.Error { reason: :missing, .. } { [] }
   runpack.from_parts<u32>(bytes, max_values) catch :damaged(at) {
-    // This is usually a half-written hour. In case it's more, what's cut off is kept.
-    io.save("pump.damaged", bytes[at..])
+    // The rest is saved before the log is cut, so that a kill in between loses nothing.
+    name = set_aside(bytes[at..])
+    why = runpack.Refusal.damaged(at)
+    io.print_error("{path}: {why}. Cutting at byte {at}, with the rest kept in {name}")
     io.save(path, bytes[..at])
     runpack.from_parts<u32>(bytes[..at], max_values)
   }
@@ -136,6 +147,12 @@ fn main() {
   the new bytes may be read as the rest of it, and give wrong values.
 - The limit is on all of the parts together. `OverLimit` counts the values up to the end of the part
   that went over it.
+
+How the example looks after its log:
+- **It never throws bytes away.** What it cuts off goes to a new file, pump.log.aside.1, then .2 and
+  so on, and it says on standard error why it cut, at which byte and where the rest is. If it's
+  killed while it recovers, the next run may set the same bytes aside again.
+- It makes those files beside the log, so if your package.stet has limits, they need `may edit .`.
 
 A year of random u32s in 8,760 parts takes 126 MB, and loads in under 0.1 s with 130 MB more memory.
 A small part takes about 0.1 µs. While a part is being joined, it needs room of its own too.

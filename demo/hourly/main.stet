@@ -5,16 +5,27 @@ const path: Path = "pump.log"
 const max_values = 366 * 24 * 3600
 
 fn save_hour(hour: Writer<u32>) {
-  file = io.open_to_write(path)
-  file.add(hour.to_packed().to_bytes())
-  file.sync()
+  var log = io.open_appender(path)
+  log.add(hour.to_packed().to_bytes())
+  log.sync()
+}
+
+// Saves the bytes under a name that no file has yet, and returns it.
+fn set_aside(bytes: [u8]) -> Path {
+  var number = 1
+  while io.exists("{path}.aside.{number}") { number += 1 }
+  name: Path = "{path}.aside.{number}"
+  io.save_new(name, bytes)
+  name
 }
 
 fn load_log() -> Packed<u32> {
   bytes = io.read(path) catch io.Error { reason: :missing, .. } { [] }
   runpack.from_parts<u32>(bytes, max_values) catch :damaged(at) {
-    // This is usually a half-written hour. In case it's more, what's cut off is kept.
-    io.save("pump.damaged", bytes[at..])
+    // The rest is saved before the log is cut, so that a kill in between loses nothing.
+    name = set_aside(bytes[at..])
+    why = runpack.Refusal.damaged(at)
+    io.print_error("{path}: {why}. Cutting at byte {at}, with the rest kept in {name}")
     io.save(path, bytes[..at])
     runpack.from_parts<u32>(bytes[..at], max_values)
   }

@@ -41,7 +41,7 @@ fn expect_cut(at: Int, why: Str) {
   expect new_names.size == 1
   expect files_aside()[new_names[0]] == log[at..]
   expect run.stderr
-    == "pump.log: {why}. Cutting at byte {at}, with the rest kept in {new_names[0]}\n"
+    == "pump.log: {why}. Cutting at byte {at}, with the rest kept in ./{new_names[0]}\n"
   expect log_bytes() == log[..at] + hours(3)
 }
 
@@ -125,12 +125,20 @@ test "a kill, a power cut or a failing disk during a recovery loses nothing" wit
     (log, earlier) = (Mishap.flipped(13, 0).applied_to(log_bytes()), files_aside())
     write_file("pump.log", log)
 
-    run = simulate(() => run_command(""))
+    _ = simulate(() => run_command(""))
     expect is_all_kept(log, earlier)
-    if not log_bytes().starts_with(log) { expect run.stderr.contains("Cutting at byte 9,") }
 
     expect run_command("").exit_code == 0
     power_loss()
     expect is_all_kept(log, earlier) and log_bytes().ends_with(hours(3))
+  })
+}
+
+// Of the other faults, one makes standard error fail, and then no program could say anything.
+test "a run that's killed has already reported any cut that it made" with scenarios {
+  log = Mishap.flipped(13, 0).applied_to(hours(6))
+  with_log(log, () => {
+    run = simulate(only: [:crash, :power_loss], () => run_command(""))
+    expect log_bytes() == log or run.stderr.contains("Cutting at byte 9,")
   })
 }
