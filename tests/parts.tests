@@ -1,6 +1,6 @@
 import codec
 import runpack {
-  OverLimit, Packed, Refusal, UnknownCode, WrongWidth, from_bytes, from_parts, max_size,
+  OverLimit, Packable, Packed, Refusal, UnknownCode, WrongWidth, from_bytes, from_parts, max_size,
 }
 import ./model
 import ./raw { Raw, codes_in, packed_codes }
@@ -42,6 +42,23 @@ test "a part of another width is refused for its width" {
     found: 1,
     expected: 2,
   })
+}
+
+const hour_of_sevens = hex("04 90 1c bc 70 07 00 00 00")
+const year = 31_622_400
+
+fn message_for<T: Packable>(bytes: [u8], max_values: Size) -> Text {
+  _ = from_parts<T>(bytes, max_values) catch refusal { return "{refusal}" }
+  panic("the bytes are refused")
+}
+
+test "each kind of refusal names the byte where its part begins" {
+  expect message_for<u32>(hour_of_sevens + List.filled(9, u8(0)), limit)
+    == "the packed values at byte 9 have a width of 0, and not 4"
+  expect message_for<u32>(hour_of_sevens + hex("04 90 9c bc 70 07 00 00 00"), year)
+    == "there are 235871264 packed values with the part at byte 9, but max_values is 31622400"
+  expect message_for<u32>(hour_of_sevens + hour_of_sevens[..8], limit)
+    == "the packed values are damaged at byte 9"
 }
 
 test "an unknown code is reported when it's read, with its position in the whole sequence" {

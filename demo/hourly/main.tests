@@ -142,3 +142,10 @@ test "a run that's killed has already reported any cut that it made" with scenar
     expect log_bytes() == log or run.stderr.contains("Cutting at byte 9,")
   })
 }
+
+test "zeros after the log, as a crash can leave, are set aside" with scenarios {
+  with_log(hours(300) + List.filled(9, u8(0)), () => {
+    expect_cut(2700, "the packed values at byte 2700 have a width of 0, and not 4")
+    expect log_bytes() == hours(303)
+  })
+}
