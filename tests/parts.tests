@@ -192,6 +192,20 @@ fn check_loading<n>(bytes: [u8], max_values: Size) {
 
   expect found == expected
   if found is :refused(:damaged(at)) { expect from_parts<Raw<n>>(bytes[..at], max_values) succeeds }
+  if found is :refused(refusal) {
+    at = longest_that_loads<n>(bytes, max_values)
+    expect "{refusal} ".replace(",", "").contains("at byte {at} ")
+  }
+}
+
+// A cut anywhere else would lose sound parts, or leave a log that's still refused.
+fn longest_that_loads<n>(bytes: [u8], max_values: Size) -> Int {
+  for end in reverse 0..=bytes.size {
+    _ = from_parts<Raw<n>>(bytes[..end], max_values) catch _ { continue }
+    return end
+  }
+
+  panic("no bytes are an empty sequence")
 }
 
 fn check_damage<n>(seed: u32, byte: u8, max_values: Size) {
