@@ -1,9 +1,7 @@
 # Notes
 
 ## Open questions about the spec
-- When loading parts, is the limit on each part or on the whole log? The ticket checks each part as
-  if it were alone, and would have any saved sequences load. But then many parts that are each within
-  the limit could stand for any number of values, against rule 5. So for now it's on the whole log too.
+None.
 
 ## Rules that must always hold
 1. I get back exactly the values that I packed, also after saving and loading them.
@@ -21,6 +19,8 @@
 11. Input that ends partway through a part is refused.
 12. README.md's hourly example never loses an hour that it saved. Its bytes are in the log or were
     set aside, even if the example is killed while it recovers.
+13. Whenever loading parts is refused, I'm told the byte where the refused part begins, and the bytes
+    before it load under the same limit.
 
 ## Other rules
 - Smallest is by this package's own format. Between divisions of equal size, either will do.
@@ -50,7 +50,6 @@
 - Each part is checked as if it were alone, and only then counted toward the limit. The first that
   fails either check refuses the whole input, so a half-written part is damaged even if it would have
   taken the log over the limit.
-- Damage is reported at the byte where its part begins, and the bytes before that always load.
-- For parts, `OverLimit` counts the values up to the end of the refused part, which may be over 2^56.
+- `PartOverLimit` counts the values up to the end of the refused part, which may be over 2^56.
 - An unknown code in a part is reported when it's read, with its position in the whole sequence.
 - Loading parts takes time and memory in proportion to the bytes, however many parts there are.

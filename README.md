@@ -117,11 +117,13 @@ fn set_aside(bytes: [u8]) -> Path {
 
 fn load_log() -> Packed<u32> {
   bytes = io.read(path) catch io.Error { reason: :missing, .. } { [] }
-  runpack.from_parts<u32>(bytes, max_values) catch :damaged(at) {
+  runpack.from_parts<u32>(bytes, max_values) catch refusal {
+    if refusal is :over_limit(_) { fail refusal }
+    at = refusal.offset()
+
     // The rest is saved before the log is cut, so that a kill in between loses nothing.
     name = set_aside(bytes[at..])
-    why = runpack.Refusal.damaged(at)
-    io.print_error("{path}: {why}. Cutting at byte {at}, with the rest kept in {name}")
+    io.print_error("{path}: {refusal}. Cutting at byte {at}, with the rest kept in {name}")
     io.save(path, bytes[..at])
     runpack.from_parts<u32>(bytes[..at], max_values)
   }
@@ -140,15 +142,18 @@ fn main() {
 ```
 
 - Each part is checked as `from_bytes` would check it alone, and the first that's refused refuses the
-  whole input. `damaged` then has the byte where that part begins, and the bytes before it load.
+  whole input. The failure is a `PartRefusal`, whose kinds are `damaged`, `wrong_width` and
+  `over_limit`. For each, `offset()` and the message give the byte where that part begins, and the
+  bytes before it load under the same limit.
 - **A file that's cut exactly between two parts just loads as a shorter log.** Nothing records how
   many parts there were. No bytes at all are an empty sequence.
 - After a crash or a failed save, cut off any half-written part before you add another. Otherwise
   the new bytes may be read as the rest of it, and give wrong values.
-- The limit is on all of the parts together. `OverLimit` counts the values up to the end of the part
-  that went over it.
+- The limit is on all of the parts together. `over_limit` counts the values up to the end of the
+  part that went over it.
 
 How the example looks after its log:
+- **A part that's damaged or has another width is cut off,** with all that follows it.
 - **It never throws bytes away.** What it cuts off goes to a new file, pump.log.aside.1, then .2 and
   so on, and it says on standard error why it cut, at which byte and where the rest is. If it's
   killed while it recovers, the next run may set the same bytes aside again.
@@ -162,7 +167,7 @@ A small part takes about 0.1 µs. While a part is being joined, it needs room of
 |-|-|-|
 | `pack(values)` | Returns the smallest encoding. Fails if a code is wider than its type says. | the values |
 | `from_bytes<T>(bytes, max_values)` | Loads one. Fails if it's damaged, has another width or is over the limit. | the bytes |
-| `from_parts<T>(bytes, max_values)` | Loads any number that were saved end to end, and joins them. Fails in the same ways. | the bytes |
+| `from_parts<T>(bytes, max_values)` | Loads any number that were saved end to end, and joins them. Fails in the same ways, and says at which part. | the bytes |
 | `to_bytes()` | Saves it. | the bytes |
 | `size()`, `byte_size()` | The number of values, and of saved bytes. | nothing |
 | `unpack()` | Returns all the values as a list. | the values |
@@ -250,7 +255,7 @@ some seconds. `stet add` still counts a `panic`, and a few guards and loops, whi
 - Which other damaged bytes are refused, and what the rest stand for, against a separate decoder.
 - What `from_parts` returns saves as the same bytes as a join of the parts, with its long runs
   unexpanded. A part that's damaged in other ways than a cut, or has another width, is refused as it
-  would be alone, and the bytes before a damaged one load. What `OverLimit` counts.
+  would be alone, and the bytes before a refused one load. What `over_limit` counts.
 - Loading, refusing, `get`, skipping, counting, slicing and joining leave a run of 2^50 values
   unexpanded, at every width.
 - Writing and compacting leave runs of 2^47 values unexpanded, at every width. A run that arrives a

@@ -219,12 +219,9 @@ fn Encoding.divided_as(self, pieces: [plan.Piece]) -> Encoding {
 }
 
 pub data WrongWidth { found: u8, expected: Width }
-
-// For parts, `size` counts up to the end of the one that's refused, and so may be beyond a Size.
 pub data OverLimit { size: Int, max_values: Size }
 
-// `damaged` has the offset of the first thing that's missing, impossible or left over. For parts,
-// it has the offset where the damaged one begins.
+// `damaged` has the offset of the first thing that's missing, impossible or left over.
 pub type Refusal = wrong_width(WrongWidth) | over_limit(OverLimit) | damaged(Size)
 
 Refusal is Shown {
@@ -233,6 +230,35 @@ Refusal is Shown {
       :wrong_width(e) => "the packed values have a width of {e.found}, and not {e.expected}"
       :over_limit(e) => "there are {e.size} packed values, but max_values is {e.max_values}"
       :damaged(offset) => "the packed values are damaged at byte {offset}"
+    }
+  }
+}
+
+pub data PartWrongWidth { offset: Size, found: u8, expected: Width }
+
+// `size` counts up to the end of the refused part, and so may be beyond a Size.
+pub data PartOverLimit { offset: Size, size: Int, max_values: Size }
+
+// The same kinds as a Refusal, but each has the offset where the refused part begins.
+pub type PartRefusal = wrong_width(PartWrongWidth) | over_limit(PartOverLimit) | damaged(Size)
+
+// The byte where the refused part begins. The bytes before it load under the same limit.
+pub fn PartRefusal.offset(self) -> Size {
+  match self {
+    :wrong_width(e) => e.offset
+    :over_limit(e) => e.offset
+    :damaged(offset) => offset
+  }
+}
+
+PartRefusal is Shown {
+  fn text(self) -> Text {
+    place = "at byte {@offset()}"
+    match self {
+      :wrong_width(e) => "the packed values {place} have a width of {e.found}, and not {e.expected}"
+      :over_limit(e) =>
+        "there are {e.size} packed values with the part {place}, but max_values is {e.max_values}"
+      :damaged(_) => "the packed values are damaged {place}"
     }
   }
 }
@@ -261,7 +287,7 @@ pub fn from_bytes(bytes: [u8], width: Width, max_values: Size) -> Encoding fails
 }
 
 // Loads encodings that were saved end to end, and joins them in order.
-pub fn from_parts(bytes: [u8], width: Width, max_values: Size) -> Encoding fails Refusal {
+pub fn from_parts(bytes: [u8], width: Width, max_values: Size) -> Encoding fails PartRefusal {
   claim if succeeds { result.size <= max_values and result.width == width }
   claim every originals: List<Encoding> {
     if are_saved_as(originals, bytes, width) {
@@ -302,14 +328,15 @@ pub fn from_parts(bytes: [u8], width: Width, max_values: Size) -> Encoding fails
     // A part gets the whole limit, and not what's left of it, to be refused as it would be alone.
     (next, length) = load_first(bytes[offset..], width, max_values) catch refusal {
       fail match refusal {
-        :damaged(_) => Refusal.damaged(offset)
-        :over_limit(e) => :over_limit(OverLimit { size: joined.size + e.size, max_values })
-        :wrong_width(_) => refusal
+        :damaged(_) => PartRefusal.damaged(offset)
+        :over_limit(e) =>
+          :over_limit(PartOverLimit { offset, size: joined.size + e.size, max_values })
+        :wrong_width(e) => :wrong_width(PartWrongWidth { offset, found: e.found, expected: width })
       }
     }
 
     size = joined.size + next.size
-    if size > max_values { fail :over_limit(OverLimit { size, max_values }) }
+    if size > max_values { fail :over_limit(PartOverLimit { offset, size, max_values }) }
     joined.append(next)
     offset += length
     spec done += 1

@@ -148,10 +148,16 @@ NegativeCount is Shown {
   }
 }
 
-// Why `from_bytes` or `from_parts` refused its input.
+// Why `from_bytes` refused its input.
 pub type Refusal = encoding.Refusal
 pub type WrongWidth = encoding.WrongWidth
 pub type OverLimit = encoding.OverLimit
+
+// Why `from_parts` refused its input. Whatever the kind, `offset()` is where the refused part
+// begins.
+pub type PartRefusal = encoding.PartRefusal
+pub type PartWrongWidth = encoding.PartWrongWidth
+pub type PartOverLimit = encoding.PartOverLimit
 
 pub type Packed<T: Packable> { encoding: Encoding } where encoding.width == T.width
 
@@ -225,8 +231,8 @@ pub fn from_bytes<T: Packable>(bytes: [u8], max_values: Size) -> Packed<T> fails
 
 // Loads any number of saved sequences that were laid end to end, as if they were joined in order.
 // Each is checked as `from_bytes` would, and together they can't have more than `max_values`.
-// Damage is reported at the byte where its part begins, so the bytes before that can be loaded.
-pub fn from_parts<T: Packable>(bytes: [u8], max_values: Size) -> Packed<T> fails Refusal {
+// A refusal has the byte where its part begins, so the bytes before that can be loaded.
+pub fn from_parts<T: Packable>(bytes: [u8], max_values: Size) -> Packed<T> fails PartRefusal {
   claim if succeeds { result.size() <= max_values }
 
   // What was saved end to end loads as exactly its codes, unless it's over the limit.

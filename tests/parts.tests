@@ -1,6 +1,7 @@
 import codec
 import runpack {
-  OverLimit, Packable, Packed, Refusal, UnknownCode, WrongWidth, from_bytes, from_parts, max_size,
+  Packable, Packed, PartOverLimit, PartRefusal, PartWrongWidth, UnknownCode, from_bytes, from_parts,
+  max_size,
 }
 import ./model
 import ./raw { Raw, codes_in, packed_codes }
@@ -13,6 +14,17 @@ fn hex(text: Str) -> List<u8> {
 
 const sevens_then_steps = hex("02 05 10 07 00  02 03 09 0a 00 14")
 const three_sevens = hex("01 03 08 07")
+const hour_of_sevens = hex("04 90 1c bc 70 07 00 00 00")
+const year = 31_622_400
+
+fn refusal_of<T: Packable>(bytes: [u8], max_values: Size) -> PartRefusal {
+  _ = from_parts<T>(bytes, max_values) catch refusal { return refusal }
+  panic("the bytes are refused")
+}
+
+fn over_limit(offset: Size, size: Int, max_values: Size) -> PartRefusal {
+  :over_limit(PartOverLimit { offset, size, max_values })
+}
 
 test "two parts load as one sequence, and from_bytes still refuses the second" {
   loaded = from_parts<u16>(sevens_then_steps, limit)
@@ -38,18 +50,30 @@ test "no bytes are an empty sequence, and an empty part may come anywhere" {
 }
 
 test "a part of another width is refused for its width" {
-  expect from_parts<u16>(hex("02 05 10 07 00  01 03 08 07"), limit) fails :wrong_width(WrongWidth {
-    found: 1,
-    expected: 2,
-  })
+  expect from_parts<u16>(hex("02 05 10 07 00  01 03 08 07"), limit) fails :wrong_width(e)
+    and e == PartWrongWidth { offset: 5, found: 1, expected: 2 }
+  expect from_bytes<u16>(three_sevens, limit) fails e
+    and "{e}" == "the packed values have a width of 1, and not 2"
 }
 
-const hour_of_sevens = hex("04 90 1c bc 70 07 00 00 00")
-const year = 31_622_400
+test "zeros after a part are refused where they begin, and the part loads" {
+  bytes = hour_of_sevens + List.filled(9, u8(0))
+  expect refusal_of<u32>(bytes, limit)
+    == :wrong_width(PartWrongWidth { offset: 9, found: 0, expected: 4 })
+  expect from_parts<u32>(bytes[..9], limit).unpack() == List.filled(3600, u32(7))
+}
+
+test "a damaged count and a full log are both over the limit, where that part begins" {
+  var damaged = List.filled(300, hour_of_sevens).flatten()
+  damaged[11] = 0x9c
+  expect refusal_of<u32>(damaged, year)
+    == over_limit(offset: 9, size: 235_871_264, max_values: year)
+  expect refusal_of<u32>(List.filled(8785, hour_of_sevens).flatten(), year)
+    == over_limit(offset: 79_056, size: 31_626_000, max_values: year)
+}
 
 fn message_for<T: Packable>(bytes: [u8], max_values: Size) -> Text {
-  _ = from_parts<T>(bytes, max_values) catch refusal { return "{refusal}" }
-  panic("the bytes are refused")
+  "{refusal_of<T>(bytes, max_values)}"
 }
 
 test "each kind of refusal names the byte where its part begins" {
@@ -71,14 +95,15 @@ test "an unknown code is reported when it's read, with its position in the whole
 
 test "a part that's over the limit is refused" {
   expect from_parts<u8>(three_sevens, 3).size() == 3
-  expect from_parts<u8>(three_sevens, 2) fails :over_limit(OverLimit { size: 3, max_values: 2 })
+  expect refusal_of<u8>(three_sevens, 2) == over_limit(offset: 0, size: 3, max_values: 2)
 }
 
 test "parts that are each within the limit are refused if together they're over it" {
   bytes = concat([three_sevens, three_sevens, three_sevens])
   expect from_parts<u8>(bytes, 9).size() == 9
-  expect from_parts<u8>(bytes, 8) fails :over_limit(OverLimit { size: 9, max_values: 8 })
-  expect from_parts<u8>(bytes, 5) fails :over_limit(OverLimit { size: 6, max_values: 5 })
+  expect refusal_of<u8>(bytes, 8) == over_limit(offset: 8, size: 9, max_values: 8)
+  expect refusal_of<u8>(bytes, 5) == over_limit(offset: 4, size: 6, max_values: 5)
+  expect refusal_of<u8>(bytes, 2) == over_limit(offset: 0, size: 3, max_values: 2)
 }
 
 test "a part is checked alone before it's counted, and the first that's refused decides" {
@@ -87,10 +112,8 @@ test "a part is checked alone before it's counted, and the first that's refused 
   expect from_parts<u8>(concat([three_sevens, half_written]), 5) fails :over_limit(_)
 
   // Alone, this part would be refused for its size before its damage was found.
-  expect from_parts<u8>(hex("01 03 08 07  01 06 14"), 5) fails :over_limit(OverLimit {
-    size: 9,
-    ..,
-  })
+  expect refusal_of<u8>(hex("01 03 08 07  01 06 14"), 5)
+    == over_limit(offset: 4, size: 9, max_values: 5)
 
   expect from_parts<u8>(hex("01 03 0b 07  02 00"), limit) fails :damaged(0)
   expect from_parts<u8>(hex("02 00  01 03 0b 07"), limit) fails :wrong_width(_)
@@ -160,23 +183,25 @@ test "at every width, parts load as their join, and a cut inside one is refused"
   check_parts<8>(seed, lengths)
 }
 
-type Outcome = loaded(List<u8>) | refused(Refusal)
+type Outcome = loaded(List<u8>) | refused(PartRefusal)
 
 // The ticket's rules, by the older calls alone. A part is the shortest input that `from_bytes`
 // takes.
-fn load_one_by_one<n>(bytes: [u8], max_values: Size) -> Packed<Raw<n>> fails Refusal {
-  var joined = from_bytes<Raw<n>>([u8(n), 0], 0), start = 0
+fn load_one_by_one<n>(bytes: [u8], max_values: Size) -> Packed<Raw<n>> fails PartRefusal {
+  var joined = packed_codes<n>([]) catch _ { panic("no code is too wide") }
+  var start = 0
   for end in 1..=bytes.size {
     alone = from_bytes<Raw<n>>(bytes[start..end], max_values) catch refusal {
       match refusal {
         :damaged(_) => if end < bytes.size { continue } else { fail :damaged(start) }
-        :over_limit(e) => fail :over_limit(OverLimit { size: joined.size() + e.size, max_values })
-        :wrong_width(_) => fail refusal
+        :over_limit(e) => fail over_limit(start, joined.size() + e.size, max_values)
+        :wrong_width(e) =>
+          fail :wrong_width(PartWrongWidth { offset: start, found: e.found, expected: e.expected })
       }
     }
 
     size = joined.size() + alone.size()
-    if size > max_values { fail :over_limit(OverLimit { size, max_values }) }
+    if size > max_values { fail over_limit(start, size, max_values) }
     joined = joined.join(alone) catch _ { panic("the two are within the limit") }
     start = end
   }
@@ -191,9 +216,9 @@ fn check_loading<n>(bytes: [u8], max_values: Size) {
   }
 
   expect found == expected
-  if found is :refused(:damaged(at)) { expect from_parts<Raw<n>>(bytes[..at], max_values) succeeds }
   if found is :refused(refusal) {
     at = longest_that_loads<n>(bytes, max_values)
+    expect refusal.offset() == at
     expect "{refusal} ".replace(",", "").contains("at byte {at} ")
   }
 }

@@ -21,11 +21,13 @@ fn set_aside(bytes: [u8]) -> Path {
 
 fn load_log() -> Packed<u32> {
   bytes = io.read(path) catch io.Error { reason: :missing, .. } { [] }
-  runpack.from_parts<u32>(bytes, max_values) catch :damaged(at) {
+  runpack.from_parts<u32>(bytes, max_values) catch refusal {
+    if refusal is :over_limit(_) { fail refusal }
+    at = refusal.offset()
+
     // The rest is saved before the log is cut, so that a kill in between loses nothing.
     name = set_aside(bytes[at..])
-    why = runpack.Refusal.damaged(at)
-    io.print_error("{path}: {why}. Cutting at byte {at}, with the rest kept in {name}")
+    io.print_error("{path}: {refusal}. Cutting at byte {at}, with the rest kept in {name}")
     io.save(path, bytes[..at])
     runpack.from_parts<u32>(bytes[..at], max_values)
   }
