@@ -149,3 +149,27 @@ test "zeros after the log, as a crash can leave, are set aside" with scenarios {
     expect log_bytes() == hours(303)
   })
 }
+
+test "a log with a damaged count is set aside whole" with scenarios {
+  var log = hours(300)
+  log[11] = 0x9c
+  with_log(log, () => {
+    expect_cut(
+      0,
+      "there are 235871264 packed values with the part at byte 9, but max_values is 31622400",
+    )
+  })
+}
+
+test "a full log is set aside whole, and loads under a higher limit" with scenarios {
+  with_log(List.filled(8785, hour_of(7)).flatten(), () => {
+    expect_cut(
+      0,
+      "there are 31626000 packed values with the part at byte 79056, but max_values is 31622400",
+    )
+
+    [kept] = files_aside().values() else panic("one file was set aside")
+    expect kept.size == 79_065
+    expect runpack.from_parts<u32>(kept, 31_626_000).count(7) == 31_626_000
+  })
+}
