@@ -82,16 +82,28 @@ test "each recovery says why it cut, at which byte, and where the rest is" with 
   })
 }
 
-// Whether those files are as they were, and each byte of that log is still in it or was set aside.
+// Whether those files are as they were, and all of that log is still there, in one piece or two.
 fn is_all_kept(log: [u8], earlier: Map<Text, List<u8>>) -> Bool {
-  (now, files) = (log_bytes(), files_aside())
-  earlier.all((name, bytes) => files.get(name) == bytes)
-    and (now.starts_with(log) or files.any((name, rest) => {
-      not earlier.has(name) and log.strip_suffix(rest) is some(front) and now.starts_with(front)
-    }))
+  files = files_aside()
+  new_files = files.filter_map((name, bytes) => if earlier.has(name) { none } else { copy bytes })
+  places = new_files + [log_bytes()]
+  earlier.all((name, bytes) => files.get(name) == bytes) and (new_files + [[]]).any(rest => {
+    log.strip_suffix(rest) is some(front) and places.any(place => place.starts_with(front))
+  })
 }
 
-type Mishap = cut(u8) | flipped(at: u8, bit: u8) | zeros(u8)
+fn total_size() -> Int {
+  log_bytes().size + files_aside().values().sum(bytes => bytes.size)
+}
+
+// One part that's this many hours short of the limit.
+fn nearly_a_year(hours_left: u8) -> List<u8> {
+  var writer = Writer<u32>.new()
+  writer.push_repeats(7, (366 * 24 - Int(hours_left)) * 3600)
+  writer.to_packed().to_bytes()
+}
+
+type Mishap = cut(u8) | flipped(at: u8, bit: u8) | zeros(u8) | filled(u8)
 type Mishaps = List<Mishap> where it.size <= 6
 
 fn Mishap.applied_to(self, take log: List<u8>) -> List<u8> {
@@ -99,12 +111,13 @@ fn Mishap.applied_to(self, take log: List<u8>) -> List<u8> {
     :cut(count) => log.truncate(max(log.size - count % 20, 0))
     :flipped(at, bit) => if not log.is_empty() { log[at % log.size] ^= 1 << (bit % 8) }
     :zeros(count) => log.grow_by(count % 20, 0)
+    :filled(hours_left) => log.extend(nearly_a_year(hours_left % 20))
   }
 
   log
 }
 
-test "whatever happens to the log between runs, no run loses a byte or cuts in silence" (
+test "whatever happens to the log between runs, each saves, loses nothing and reports its cuts" (
   mishaps: Mishaps,
 ) with scenarios {
   with_log(
@@ -112,7 +125,9 @@ test "whatever happens to the log between runs, no run loses a byte or cuts in s
     () => for mishap in mishaps {
       (log, earlier) = (mishap.applied_to(log_bytes()), files_aside())
       write_file("pump.log", log)
+      size_before = total_size()
       run = run_command("")
+      expect run.exit_code == 0 and total_size() == size_before + hours(3).size
       expect is_all_kept(log, earlier)
       expect files_aside().all((name, _) => earlier.has(name) or run.stderr.contains(name))
     },
@@ -122,7 +137,10 @@ test "whatever happens to the log between runs, no run loses a byte or cuts in s
 test "a kill, a power cut or a failing disk during a recovery loses nothing" with scenarios {
   with_log(hours(4)[..35], () => {
     expect run_command("").exit_code == 0
-    (log, earlier) = (Mishap.flipped(13, 0).applied_to(log_bytes()), files_aside())
+
+    // The second of these takes the log over its limit.
+    mishap = each(Mishap.flipped(13, 0), Mishap.flipped(11, 7))
+    (log, earlier) = (mishap.applied_to(log_bytes()), files_aside())
     write_file("pump.log", log)
 
     _ = simulate(() => run_command(""))
