@@ -118,8 +118,8 @@ fn set_aside(bytes: [u8]) -> Path {
 fn load_log() -> Packed<u32> {
   bytes = io.read(path) catch io.Error { reason: :missing, .. } { [] }
   runpack.from_parts<u32>(bytes, max_values) catch refusal {
-    if refusal is :over_limit(_) { fail refusal }
-    at = refusal.offset()
+    // A full log looks just like a damaged count, so both are set aside whole.
+    at = if refusal is :over_limit(_) { 0 } else { refusal.offset() }
 
     // The rest is saved before the log is cut, so that a kill in between loses nothing.
     name = set_aside(bytes[at..])
@@ -154,6 +154,9 @@ fn main() {
 
 How the example looks after its log:
 - **A part that's damaged or has another width is cut off,** with all that follows it.
+- **A log that's refused as over its limit is set aside whole,** and the example says so and goes on
+  with an empty log. That happens after 366 days, and also if a count is damaged, since the bytes
+  can't tell the two apart.
 - **It never throws bytes away.** What it cuts off goes to a new file, pump.log.aside.1, then .2 and
   so on, and it says on standard error why it cut, at which byte and where the rest is. If it's
   killed while it recovers, the next run may set the same bytes aside again.
@@ -161,6 +164,29 @@ How the example looks after its log:
 
 A year of random u32s in 8,760 parts takes 126 MB, and loads in under 0.1 s with 130 MB more memory.
 A small part takes about 0.1 µs. While a part is being joined, it needs room of its own too.
+
+### Reading what was set aside
+Load it with a higher limit. That gives all of a full log, and a damaged one's hours up to the
+damage. Loading expands nothing, so `max_size` is safe, but check `size()` before you `unpack`.
+
+```stet
+import io
+import local/runpack { max_size }
+
+fn main() {
+  bytes = io.read("pump.log.aside.1")
+  log = runpack.from_parts<u32>(bytes, max_size) catch refusal {
+    io.print_error("{refusal}")
+    runpack.from_parts<u32>(bytes[..refusal.offset()], max_size)
+  }
+
+  Console.print("{log.size()} values, {log.count(7)} sevens")
+}
+```
+
+What was cut off a log begins with the refused part. Sound hours after such a part load as
+`bytes[start..]`, where `start` is the byte where one of them begins. Nothing marks that byte, so try
+each in turn, and check that what loads looks like your readings.
 
 ## Calls on a packed sequence
 | Call | What it does | Its time grows with |

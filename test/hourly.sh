@@ -1,6 +1,6 @@
 #!/bin/sh
-# Builds the example of saving by the hour from README.md, as a user would, and runs it on a real
-# disk. demo/hourly/main.tests has the cases that a simulated machine can show.
+# Builds README.md's programs for an hourly log, as a user would, and runs them on a real disk.
+# demo/hourly/main.tests has the cases that a simulated machine can show.
 set -eu
 
 package=$PWD
@@ -19,6 +19,7 @@ build() {
 }
 
 build "Saving by the hour" hourly
+build "Reading what was set aside" read_aside
 
 begin() {
   echo "$1"
@@ -31,3 +32,20 @@ begin "a hundred runs leave 300 hours"
 test "$(../hourly | tr '\n' ' ')" = "0 values so far 7200 sevens "
 for _ in $(seq 99); do ../hourly > /dev/null; done
 test "$(size_of pump.log)" = 2700
+cp pump.log ../300_hours
+
+begin "a full log is set aside, and can be read"
+printf '\4\220\34\274\160\7\0\0\0%.0s' $(seq 8785) > full
+cp full pump.log
+../hourly
+cmp full pump.log.aside.1
+test "$(size_of pump.log)" = 27
+test "$(../read_aside)" = "31626000 values, 31626000 sevens"
+
+begin "a log with a damaged count is set aside, and can be read up to the damage"
+{ head -c 11 ../300_hours; printf '\234'; tail -c +13 ../300_hours; } > damaged
+cp damaged pump.log
+../hourly
+cmp damaged pump.log.aside.1
+test "$(size_of pump.log)" = 27
+test "$(../read_aside)" = "3600 values, 3600 sevens"

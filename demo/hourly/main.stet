@@ -22,8 +22,8 @@ fn set_aside(bytes: [u8]) -> Path {
 fn load_log() -> Packed<u32> {
   bytes = io.read(path) catch io.Error { reason: :missing, .. } { [] }
   runpack.from_parts<u32>(bytes, max_values) catch refusal {
-    if refusal is :over_limit(_) { fail refusal }
-    at = refusal.offset()
+    // A full log looks just like a damaged count, so both are set aside whole.
+    at = if refusal is :over_limit(_) { 0 } else { refusal.offset() }
 
     // The rest is saved before the log is cut, so that a kill in between loses nothing.
     name = set_aside(bytes[at..])
