@@ -49,3 +49,17 @@ cp damaged pump.log
 cmp damaged pump.log.aside.1
 test "$(size_of pump.log)" = 27
 test "$(../read_aside)" = "3600 values, 3600 sevens"
+
+begin "four copies at once take turns"
+copies=
+for copy in 1 2 3 4; do
+  (for _ in $(seq 200); do ../hourly; done > "../printed.$copy") &
+  copies="$copies $!"
+done
+
+failures=0
+for copy in $copies; do wait "$copy" || failures=$((failures + 1)); done
+test "$failures" = 0
+test "$(ls -A)" = pump.log
+for _ in $(seq 8); do cat ../300_hours; done | cmp - pump.log
+test "$(sed -n 's/ values so far//p' ../printed.* | sort -n)" = "$(seq -f %.0f 0 10800 8629200)"
