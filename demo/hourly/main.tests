@@ -1,6 +1,7 @@
 // These run README.md's example of saving by the hour, on a simulated machine.
+import tasks
 import server/scenarios {
-  CommandResult, main_host, power_loss, read_file_bytes, run_command, write_file,
+  CommandResult, check_concurrent, main_host, power_loss, read_file_bytes, run_command, write_file,
 }
 
 const readme: [u8] = embed "../../README.md"
@@ -189,5 +190,28 @@ test "a full log is set aside whole, and loads under a higher limit" with scenar
     [kept] = files_aside().values() else panic("one file was set aside")
     expect kept.size == 79_065
     expect runpack.from_parts<u32>(kept, 31_626_000).count(7) == 31_626_000
+  })
+}
+
+// No log, a sound one, one with a half-written hour and one that's over its limit.
+fn with_each_log(scene: fn()) {
+  match each(0..4) {
+    0 => scenarios.run(main, autostart: false, scene)
+    1 => with_log(hours(3), scene)
+    2 => with_log(hours(4)[..35], scene)
+    else => with_log(Mishap.flipped(11, 7).applied_to(hours(3)), scene)
+  }
+}
+
+test "wherever one copy has got to, a second acts as if it ran before or after" with scenarios {
+  with_each_log(() => check_concurrent("", ""))
+}
+
+test "in any order, three copies each save their hours, and only one recovers" with scenarios {
+  with_log(hours(4)[..35], () => {
+    runs = simulate(only: [], () => tasks.map_index(3, _ => run_command("")))
+    expect runs.all(run => run.exit_code == 0)
+    expect log_bytes() == hours(12)
+    expect files_aside().values() == [hour_of(7)[..8]]
   })
 }
