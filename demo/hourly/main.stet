@@ -4,8 +4,7 @@ import runpack { Packed, Writer }
 const path: Path = "pump.log"
 const max_values = 366 * 24 * 3600
 
-fn save_hour(hour: Writer<u32>) {
-  var log = io.open_appender(path)
+fn save_hour(edit log: io.Appender, hour: Writer<u32>) {
   log.add(hour.to_packed().to_bytes())
   log.sync()
 }
@@ -19,8 +18,8 @@ fn set_aside(bytes: [u8]) -> Path {
   name
 }
 
-fn load_log() -> Packed<u32> {
-  bytes = io.read(path) catch io.Error { reason: :missing, .. } { [] }
+fn load_log(edit log: io.Appender) -> Packed<u32> {
+  bytes = log.file.read_all()
   runpack.from_parts<u32>(bytes, max_values) catch refusal {
     // A full log looks just like a damaged count, so both are set aside whole.
     at = if refusal is :over_limit(_) { 0 } else { refusal.offset() }
@@ -28,18 +27,21 @@ fn load_log() -> Packed<u32> {
     // The rest is saved before the log is cut, so that a kill in between loses nothing.
     name = set_aside(bytes[at..])
     io.print_error("{path}: {refusal}. Cutting at byte {at}, with the rest kept in {name}")
-    io.save(path, bytes[..at])
+    log.cut_to(at)
+    log.sync()
     runpack.from_parts<u32>(bytes[..at], max_values)
   }
 }
 
 fn main() {
-  Console.print("{load_log().size()} values so far")  // 0 values so far
+  // This locks the log, so another copy waits here until this one has ended.
+  var log = io.open_appender(path)
+  Console.print("{load_log(edit log).size()} values so far")  // 0 values so far
   for reading in [u32(7), 7, 9] {
     var hour = Writer<u32>.new()
     for _ in 0..3600 { hour.push(reading) }
-    save_hour(hour)
+    save_hour(edit log, hour)
   }
 
-  Console.print("{load_log().count(7)} sevens")  // 7200 sevens
+  Console.print("{load_log(edit log).count(7)} sevens")  // 7200 sevens
 }
