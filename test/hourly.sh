@@ -63,3 +63,11 @@ test "$failures" = 0
 test "$(ls -A)" = pump.log
 for _ in $(seq 8); do cat ../300_hours; done | cmp - pump.log
 test "$(sed -n 's/ values so far//p' ../printed.* | sort -n)" = "$(seq -f %.0f 0 10800 8629200)"
+
+begin "what's cut off a private log is private"
+umask 022
+head -c 2699 ../300_hours > pump.log
+chmod 600 pump.log
+../hourly
+test "$(size_of pump.log.aside.1)" = 8
+test "$(ls -l pump.log pump.log.aside.1 | cut -c 1-10 | uniq)" = "-rw-------"

@@ -1,4 +1,5 @@
 // These run README.md's example of saving by the hour, on a simulated machine.
+import file_details
 import tasks
 import server/scenarios {
   CommandResult, check_concurrent, main_host, power_loss, read_file_bytes, run_command, write_file,
@@ -213,5 +214,24 @@ test "in any order, three copies each save their hours, and only one recovers" w
     expect runs.all(run => run.exit_code == 0)
     expect log_bytes() == hours(12)
     expect files_aside().values() == [hour_of(7)[..8]]
+  })
+}
+
+fn mode_of(name: Str) -> Int {
+  found = main_host()
+    .run_function(() => file_details.metadata("./{name}", follow: false) catch _ { none })
+  (found else panic("the file is there")).mode & 0o777
+}
+
+test "the log keeps its mode, and no file is more open, even one that a kill leaves"
+    with scenarios {
+  mode = each(0o600, 0o640)
+  with_log(each(Mishap.cut(1), Mishap.flipped(11, 7)).applied_to(hours(3)), () => {
+    main_host().run_function(() => file_details.chmod("pump.log", mode) catch e { panic("{e}") })
+    _ = simulate(only: [:crash], () => run_command(""))
+    expect mode_of("pump.log") == mode
+    for name in main_host().edit_disk(disk => disk.files.keys()) {
+      expect mode_of(name) & ~mode == 0
+    }
   })
 }
