@@ -105,12 +105,12 @@ fn save_hour(edit log: io.Appender, hour: Writer<u32>) {
   log.sync()
 }
 
-// Saves the bytes under a name that no file has yet, and returns it.
+// Saves the bytes in a new file that only this user can read, and returns its name.
 fn set_aside(bytes: [u8]) -> Path {
   var number = 1
   while io.exists("{path}.aside.{number}") { number += 1 }
   name: Path = "{path}.aside.{number}"
-  io.save_new(name, bytes)
+  io.save_new_private(name, bytes)
   name
 }
 
@@ -164,6 +164,7 @@ How the example looks after its log:
 - **It never throws bytes away.** What it cuts off goes to a new file, pump.log.aside.1, then .2 and
   so on, and it says on standard error why it cut, at which byte and where the rest is. If it's
   killed while it recovers, the next run may set the same bytes aside again.
+- **What's set aside is private.** Those files have mode 600, and the log keeps the mode that it had.
 - It makes those files beside the log, so if your package.stet has limits, they need `may edit .`.
 
 A year of random u32s in 8,760 parts takes 126 MB, and loads in under 0.1 s with 130 MB more memory.

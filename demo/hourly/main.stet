@@ -9,12 +9,12 @@ fn save_hour(edit log: io.Appender, hour: Writer<u32>) {
   log.sync()
 }
 
-// Saves the bytes under a name that no file has yet, and returns it.
+// Saves the bytes in a new file that only this user can read, and returns its name.
 fn set_aside(bytes: [u8]) -> Path {
   var number = 1
   while io.exists("{path}.aside.{number}") { number += 1 }
   name: Path = "{path}.aside.{number}"
-  io.save_new(name, bytes)
+  io.save_new_private(name, bytes)
   name
 }
 
