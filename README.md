@@ -242,6 +242,8 @@ The claims are in runpack.stet, and those about several calls are in proved.stet
   they're over the limit.
 - **Such a file is refused if it ends partway through a part.** If it was within the limit before
   the cut, the refusal is `damaged`, with the byte where that part begins.
+- **Every refusal of parts says where to cut.** Whatever the bytes are and whatever the kind, those
+  before `offset()` load under the same limit, and a cut at any later byte is still refused.
 - **What `pack` returns is the smallest.** In this format, no other series of repeats, steps and
   literals saves the same values in fewer bytes.
 - **A writer holds exactly what it accepted,** in order, and so does its result. It refuses calls

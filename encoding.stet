@@ -2,7 +2,7 @@
 //
 // Saved, it's one byte for the width, then the number of codes as a varint, and then the stretches.
 
-part proofs/encoding
+part proofs/cutting, proofs/encoding
 
 import leb128
 import ./plan
@@ -289,6 +289,8 @@ pub fn from_bytes(bytes: [u8], width: Width, max_values: Size) -> Encoding fails
 // Loads encodings that were saved end to end, and joins them in order.
 pub fn from_parts(bytes: [u8], width: Width, max_values: Size) -> Encoding fails PartRefusal {
   claim if succeeds { result.size <= max_values and result.width == width }
+  claim succeeds == (sound_length(bytes, width, max_values) == bytes.size)
+  claim if fails refusal { refusal.offset() == sound_length(bytes, width, max_values) }
   claim every originals: List<Encoding> {
     if are_saved_as(originals, bytes, width) {
       if all_codes(originals).size <= max_values {
@@ -315,6 +317,8 @@ pub fn from_parts(bytes: [u8], width: Width, max_values: Size) -> Encoding fails
   var joined = Encoding { width }, offset: Size = 0
   spec var done = 0
   while offset < bytes.size {
+    invariant sound_length(bytes, width, max_values)
+      == offset + sound_length(bytes[offset..], width, max_values - joined.size)
     invariant every originals: List<Encoding> {
       if begin_with(originals, bytes, width) { are_loaded(originals, done, offset, joined.codes()) }
     }
@@ -350,6 +354,12 @@ fn load_first(bytes: [u8], width: Width, max_values: Size) -> (Encoding, Size) f
   claim if succeeds { result.0.size <= max_values and result.0.width == width }
   claim if succeeds { 0 < result.1 <= bytes.size }
   claim if fails :over_limit(e) { 0 <= e.size <= max_count }
+  claim if first_part(bytes, width, max_values) is some((size, length)) {
+    succeeds and result.0.size == size and result.1 == length
+  } else {
+    fails
+  }
+
   claim every original: Encoding {
     if original.agrees_with(bytes, width) {
       if bytes.size < original.saved().size {
@@ -387,6 +397,8 @@ fn load_first(bytes: [u8], width: Width, max_values: Size) -> (Encoding, Size) f
   }
 
   while encoding.size < size {
+    invariant stretches_end(bytes, offset, width, size - encoding.size)
+      == stretches_end(bytes, body_offset, width, size)
     invariant every original: Encoding {
       if original.agrees_with(bytes, width) {
         is_loaded_up_to(bytes, offset, encoding.sketches, original)

@@ -1,5 +1,6 @@
 // The rules that take several calls, in terms of a user's own values.
 
+import ./encoding
 import ./runpack { Packable, Packed, Writer, from_bytes, from_parts, pack }
 
 // What Packable asks of a type: a value's code fits in the width, and leads back to that value.
@@ -69,6 +70,20 @@ pub proof fn values_saved_in_parts_come_back<T: Packable>(
     runpack.all_saved(parts) == bytes
 
   claim identical(from_parts<T>(bytes, limit).unpack(), values)
+}
+
+// Whatever the bytes are, those before a refusal's offset load under the same limit. A cut at any
+// later byte is still refused, so that's where the refused part begins.
+pub proof fn refused_parts_say_where_to_cut<T: Packable>(bytes: [u8], limit: Size, cut: Int) {
+  require 0 <= cut <= bytes.size
+
+  claim if from_parts<T>(bytes, limit) fails refusal {
+    refusal.offset() < bytes.size
+      and (if cut == refusal.offset() { from_parts<T>(bytes[..cut], limit) succeeds })
+      and if cut > refusal.offset() { from_parts<T>(bytes[..cut], limit) fails }
+  }
+
+  encoding.cut_keeps_sound_parts(bytes, cut, T.width, limit)
 }
 
 // However a writer was given these values, it returns them, in as many bytes as `pack` would.

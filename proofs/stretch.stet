@@ -191,6 +191,59 @@ pub proof fn cut_varint_has_no_end(cut: [u8], number: Int) {
   varint_goes_on(number)
 }
 
+// What `read` finds doesn't depend on the bytes after it.
+pub proof fn cut_keeps_stretch(bytes: [u8], cut: Int, offset: Size, width: Width) {
+  require offset <= cut <= bytes.size <= 1 << 48
+
+  claim if read(bytes, offset, width) is some((whole, end)) and end <= cut {
+    read(bytes[..cut], offset, width) is some((found, found_end))
+      and found.count == whole.count
+      and found_end == end
+  } else {
+    read(bytes[..cut], offset, width) is none
+  }
+
+  cut_keeps_varint(bytes, cut, offset)
+  step_offset = offset + leb128.end(bytes[offset..], 0) + width
+  if step_offset <= cut { cut_keeps_varint(bytes, cut, step_offset) }
+}
+
+pub proof fn cut_keeps_varint(bytes: [u8], cut: Int, offset: Int) {
+  require 0 <= offset <= cut <= bytes.size
+
+  spec whole = bytes[offset..]
+  spec kept = bytes[..cut][offset..]
+  claim if offset + leb128.end(whole, 0) <= cut {
+    leb128.end(kept, 0) == leb128.end(whole, 0) and leb128.first(kept) == leb128.first(whole)
+  } else {
+    leb128.end(kept, 0) == 0
+  }
+
+  varint_ends_alike(whole, kept, 0)
+  varint_reads_alike(whole, kept, leb128.end(kept, 0))
+}
+
+proof fn varint_ends_alike(whole: [u8], kept: [u8], at: Int) {
+  require kept.is_prefix_of(whole), 0 <= at <= 10
+
+  spec end = leb128.end(whole, at)
+  claim end == 0 or end > at
+  claim leb128.end(kept, at) == if end <= kept.size { end } else { 0 }
+
+  decreases 10 - at
+
+  if at < 10 { varint_ends_alike(whole, kept, at + 1) }
+}
+
+proof fn varint_reads_alike(whole: [u8], kept: [u8], size: Int) {
+  require kept.is_prefix_of(whole), 0 <= size <= kept.size
+
+  claim leb128.value(kept, size) == leb128.value(whole, size)
+  decreases size
+
+  if size > 0 { varint_reads_alike(whole, kept, size - 1) }
+}
+
 // Each byte of a varint but its last says that another follows.
 proof fn varint_goes_on(number: Int) {
   require number >= 0
