@@ -50,7 +50,6 @@ pub proof fn cut_keeps_sound_parts(bytes: [u8], cut: Int, width: Width, room: In
 
   cut_keeps_first_part(bytes, cut, width, room)
   if first_part(bytes, width, room) is some((size, length)) and length <= cut {
-    prove bytes[..cut][length..] == bytes[length..][..cut - length]
     cut_keeps_sound_parts(bytes[length..], cut - length, width, room - size)
   }
 }
