@@ -71,3 +71,11 @@ chmod 600 pump.log
 ../hourly
 test "$(size_of pump.log.aside.1)" = 8
 test "$(ls -l pump.log pump.log.aside.1 | cut -c 1-10 | uniq)" = "-rw-------"
+
+begin "the largest log, a year of noise, is set aside by the run that fills it"
+{ printf '\4\220\34\276\160'; head -c 14400 /dev/urandom; } > noisy_hour
+cat $(yes noisy_hour | head -n 8784) > year
+cp year pump.log
+test "$(../hourly | tr '\n' ' ')" = "31622400 values so far 0 sevens "
+head -c 27 ../300_hours | cat year - | cmp - pump.log.aside.1
+test "$(size_of pump.log)" = 0
