@@ -160,9 +160,9 @@ How the example looks after its log:
 - **A part that's damaged or has another width is cut off,** with all that follows it.
 - **A log that's refused as over its limit is set aside whole,** and the example says so and goes on
   with an empty log. That happens after 366 days, and also if a count is damaged, since the bytes
-  can't tell the two apart.
-- **It never throws bytes away.** What it cuts off goes to a new file, pump.log.aside.1, then .2 and
-  so on, and it says on standard error why it cut, at which byte and where the rest is. If it's
+  can't tell the two apart. It loads the log at its end too, so the run that overfills it does this.
+- **It never throws bytes away.** What it cuts off goes to the first free name of pump.log.aside.1,
+  .2 and so on, and it says on standard error why it cut, at which byte and where the rest is. If it's
   killed while it recovers, the next run may set the same bytes aside again.
 - **What's set aside is private.** Those files have mode 600, and the log keeps the mode that it had.
 - It makes those files beside the log, so if your package.stet has limits, they need `may edit .`.
@@ -288,7 +288,10 @@ some seconds. `stet add` still counts a `panic`, and a few guards and loops, whi
 - Which other damaged bytes are refused, and what the rest stand for, against a separate decoder.
 - What `from_parts` returns saves as the same bytes as a join of the parts, with its long runs
   unexpanded. A part that's damaged in other ways than a cut, or has another width, is refused as it
-  would be alone, and the bytes before a refused one load. What `over_limit` counts.
+  would be alone. What `over_limit` counts, and that each refusal's message names its `offset()`.
+- The two programs for an hourly log, as they're printed here, which test/hourly.sh builds and runs.
+  demo/hourly also runs the first on a simulated machine, with drawn damage to its log, several
+  copies at once, and kills, power cuts and disk errors during a recovery.
 - Loading, refusing, `get`, skipping, counting, slicing and joining leave a run of 2^50 values
   unexpanded, at every width.
 - Writing and compacting leave runs of 2^47 values unexpanded, at every width. A run that arrives a
