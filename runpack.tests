@@ -313,6 +313,13 @@ test "every slice agrees with the plain list's, and is no larger than the whole"
   }
 }
 
+test "a lone value that's sliced from a run is a repeat, though packing makes it a literal" {
+  packed = pack([u16(10), 20, 30])
+  expect (try packed.slice(3, 3)).to_bytes() == [2, 0]
+  expect (try packed.slice(1, 2)).to_bytes() == [2, 1, 0x00, 20, 0]
+  expect pack([u16(20)]).to_bytes() == [2, 1, 0x02, 20, 0]
+}
+
 test "slicing leaves a long run unexpanded" {
   counter = long_counter()
   most = try counter.slice(2, (1 << 50) - 1)

@@ -50,6 +50,15 @@ cmp damaged pump.log.aside.1
 test "$(size_of pump.log)" = 27
 test "$(../read_aside)" = "3600 values, 3600 sevens"
 
+begin "the sound hours after a damaged one can be read, once that one is removed"
+{ head -c 13 ../300_hours; printf '\161'; tail -c +15 ../300_hours; } > pump.log
+../hourly
+test "$(../read_aside 2> report)" = "0 values, 0 sevens"
+test "$(cat report)" = "the packed values are damaged at byte 0"
+tail -c +10 pump.log.aside.1 > sound
+mv sound pump.log.aside.1
+test "$(../read_aside)" = "1072800 values, 712800 sevens"
+
 begin "four copies at once take turns"
 copies=
 for copy in 1 2 3 4; do

@@ -26,6 +26,16 @@ test "values that were appended one at a time become as small as if they were pa
   expect appended.compacted().to_bytes() == pack(appended.unpack()).to_bytes()
 }
 
+test "a literal that climbs becomes steps, and lone repeats become a literal" {
+  expect from_bytes<u8>([1, 5, 0x12, 1, 2, 3, 4, 5], 5).compacted().to_bytes() == [1, 5, 0x11, 1, 2]
+  expect from_bytes<u8>([1, 3, 0x00, 9, 0x00, 200, 0x00, 5], 3).compacted().to_bytes()
+    == [1, 3, 0x0a, 9, 200, 5]
+}
+
+test "a pair that's as small as a run or as a literal becomes a run" {
+  expect from_bytes<u8>([1, 2, 0x06, 10, 20], 2).compacted().to_bytes() == [1, 2, 0x05, 10, 20]
+}
+
 test "an empty sequence stays empty" { expect pack(List<u16>()).compacted().to_bytes() == [2, 0] }
 
 test "codes that stand for nothing are kept" {

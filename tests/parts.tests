@@ -38,6 +38,13 @@ test "a half-written part is damaged where it begins, and the bytes before it lo
   expect from_parts<u16>(sevens_then_steps[..5], limit).unpack() == [7, 7, 7, 7, 7]
 }
 
+test "damage inside a part is reported where that part begins, and not where it's found" {
+  damaged = hex("01 03 00 07 03 07")
+  expect from_bytes<u8>(damaged, 9) fails :damaged(4)
+  expect from_parts<u8>(damaged, 9) fails :damaged(0)
+  expect from_parts<u8>(three_sevens + damaged, 9) fails :damaged(4)
+}
+
 test "a thousand parts that carry on one run are joined as that run" {
   loaded = from_parts<u8>(List.filled(1000, three_sevens).flatten(), limit)
   expect loaded.unpack() == List.filled(3000, u8(7))

@@ -44,6 +44,26 @@ test "a code that's too wide is refused with its place in the log, and nothing i
   expect codes_in(writer.to_packed()) == [1, 2, 9]
 }
 
+test "a list with wide codes is refused in the same words as when it's packed" {
+  values = raw.values<2>([65_535, 65_536, 70_000])
+  message = "value 1 has the code 65536, which doesn't fit in 2 bytes"
+  var writer = Writer<Raw<2>>.new()
+  expect pack(values) fails e and "{e}" == message
+  expect writer.extend(values) fails CodeTooWide(e) and "{e}" == message
+  expect writer.size() == 0
+}
+
+fn check_saved_alike(values: [u8], bytes: [u8]) {
+  var writer = Writer<u8>.new()
+  for value in values { writer.push(value) }
+  expect writer.to_packed().to_bytes() == bytes and pack(values).to_bytes() == bytes
+}
+
+test "writing and packing choose alike between divisions of the same size" {
+  check_saved_alike([10, 20], [1, 2, 0x05, 10, 20])
+  check_saved_alike([7, 7, 7, 7, 8, 9, 10], [1, 7, 0x0c, 7, 0x09, 8, 2])
+}
+
 const trillion = 1_000_000_000_000
 
 test "two noisy readings and a trillion repeats" {

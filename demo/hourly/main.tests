@@ -84,6 +84,18 @@ test "each recovery says why it cut, at which byte, and where the rest is" with 
   })
 }
 
+test "what's cut off goes to the first free name" with scenarios {
+  with_log(hours(300)[..2699], () => {
+    write_file("pump.log.aside.1", "first")
+    write_file("pump.log.aside.3", "third")
+    expect_cut(2691, "the packed values are damaged at byte 2691")
+    expect files_aside()["pump.log.aside.1"] == "first".bytes
+    expect files_aside()["pump.log.aside.2"] == hour_of(9)[..8]
+    expect files_aside()["pump.log.aside.3"] == "third".bytes
+    expect log_bytes().size == 2718
+  })
+}
+
 // Whether those files are as they were, and all of that log is still there, in one piece or two.
 fn is_all_kept(log: [u8], earlier: Map<Text, List<u8>>) -> Bool {
   files = files_aside()
@@ -178,6 +190,13 @@ test "a log with a damaged count is set aside whole" with scenarios {
       0,
       "there are 235871264 packed values with the part at byte 9, but max_values is 31622400",
     )
+  })
+}
+
+test "a log that's filled exactly to its limit is kept" with scenarios {
+  with_log(List.filled(8781, hour_of(7)).flatten(), () => {
+    expect run_command("") == CommandResult { stdout: "31611600 values so far\n31618800 sevens\n" }
+    expect files_aside().is_empty() and log_bytes().size == 79_056
   })
 }
 
