@@ -103,41 +103,7 @@ pub fn encode(codes: [u64], width: Width) -> Encoding {
   claim never panics
   claim terminates
 
-  pieces = plan.cheapest_division(codes, width)
-  proof plan.prefix_is_divided(codes, width, pieces, codes.size, pieces.size)
-
-  var encoding = Encoding { width }, literal = List<u8>()
-  for done, piece in pieces {
-    invariant encoding.width == width and encoding.size == plan.covered_by(pieces[..done])
-    invariant encoding.size <= codes.size and encoding.codes() == codes[..encoding.size]
-    invariant plan.divided_size(codes, width, pieces[..done], encoding.size) is some(size)
-      and size == encoding.body.size
-
-    count = piece.count
-    proof plan.next_piece_fits(codes, width, pieces, done)
-    covered = codes[encoding.size..encoding.size + count]
-    if piece.is_run {
-      run = Run { first: covered[0], step: stretch.step_between(covered[0], covered[1], width) }
-      proof run_has_its_codes(codes, encoding.size, Sketch { width, count, run, stored: [] })
-      encoding.push(Stretch { width, count, content: :run(run) })
-    } else {
-      literal.clear()
-      for at, code in covered {
-        invariant literal.size == at * width
-          and stretch.stored_codes(literal, at, width) == covered[..at]
-
-        proof stretch.one_more_is_stored(literal, at, code, width)
-        stretch.put_code(edit literal, code, width)
-      }
-
-      spec sketch = Sketch { width, count, run: none, stored: literal }
-      proof stretch.sketch_takes(sketch)
-      prove sketch.codes() == covered by { unfold sketch.codes() }
-      encoding.push(Stretch { width, count, content: :literal(literal) })
-    }
-  }
-
-  encoding
+  build(:listed(codes), width, plan.cheapest_division(codes, width))
 }
 
 // Returns the smallest encoding of the same codes. It reads a run's first two codes and a literal's
@@ -161,61 +127,101 @@ pub fn Encoding.compacted(self) -> Encoding {
     planner.add(located.stretch)
   }
 
-  @divided_as(planner.cheapest_division())
+  pieces = planner.cheapest_division()
+  build(:encoded(Cursor { encoding: self, located: @locate(0) }), @width, pieces)
 }
 
-fn Encoding.divided_as(self, pieces: [plan.Piece]) -> Encoding {
-  proved require @size > 0, plan.divided_size(@codes(), @width, pieces, @size) is not none
+// Writes each of a plan's pieces as a stretch. It's inline so that the kind of source is settled
+// when the program is built. Testing that at each code makes `pack` slower.
+inline fn build(take source: Source, width: Width, pieces: [plan.Piece]) -> Encoding {
+  spec codes = old source.codes()
+
+  proved require source.earliest() == 0, every code in codes { code <= stretch.max_code(width) }
+  proved require plan.divided_size(codes, width, pieces, codes.size) is not none
   proved require every piece in pieces { not piece.is_run or piece.count > 1 }
 
-  claim result.width == @width
-  claim result.codes() == @codes()
-  claim plan.divided_size(@codes(), @width, pieces, @size) == some(result.body.size)
+  claim result.width == width
+  claim result.codes() == codes
+  claim plan.divided_size(codes, width, pieces, codes.size) == some(result.body.size)
   claim never panics
   claim terminates
 
-  spec codes = @codes()
-  width = @width
-  proof all_codes_fit(@sketches, width)
   proof plan.prefix_is_divided(codes, width, pieces, codes.size, pieces.size)
 
-  var divided = Encoding { width }, literal = List<u8>(), located = @locate(0)
+  var rest = take source, built = Encoding { width }, literal = List<u8>()
   for done, piece in pieces {
-    invariant divided.width == width and divided.size == plan.covered_by(pieces[..done])
-    invariant divided.size <= codes.size and divided.codes() == codes[..divided.size]
-    invariant plan.divided_size(codes, width, pieces[..done], divided.size) is some(size)
-      and size == divided.body.size
-    invariant @holds(located) and located.start <= divided.size
+    invariant built.width == width and built.size == plan.covered_by(pieces[..done])
+    invariant built.size <= codes.size and built.codes() == codes[..built.size]
+    invariant plan.divided_size(codes, width, pieces[..done], built.size) is some(size)
+      and size == built.body.size
+    invariant rest.codes() == codes and rest.earliest() <= built.size
 
-    (start, count) = (divided.size, piece.count)
+    (start, count) = (built.size, piece.count)
     proof plan.next_piece_fits(codes, width, pieces, done)
     if piece.is_run {
-      located = @locate_from(located, start)
-      first = located.code_at(start)
-      located = @locate_from(located, start + 1)
-      run = Run { first, step: stretch.step_between(first, located.code_at(start + 1), width) }
+      first = rest.code_at(start)
+      run = Run { first, step: stretch.step_between(first, rest.code_at(start + 1), width) }
       proof run_has_its_codes(codes, start, Sketch { width, count, run, stored: [] })
-      divided.push(Stretch { width, count, content: :run(run) })
+      built.push(Stretch { width, count, content: :run(run) })
     } else {
       literal.clear()
-      for at in 0..count {
-        invariant literal.size == at * width
-          and stretch.stored_codes(literal, at, width) == codes[start..start + at]
+      for at in start..start + count {
+        invariant literal.size == (at - start) * width
+          and stretch.stored_codes(literal, at - start, width) == codes[start..at]
+        invariant rest.codes() == codes and rest.earliest() <= at
 
-        located = @locate_from(located, start + at)
-        code = located.code_at(start + at)
-        proof stretch.one_more_is_stored(literal, at, code, width)
+        code = rest.code_at(at)
+        proof stretch.one_more_is_stored(literal, at - start, code, width)
         stretch.put_code(edit literal, code, width)
       }
 
       spec sketch = Sketch { width, count, run: none, stored: literal }
       proof stretch.sketch_takes(sketch)
       prove sketch.codes() == codes[start..start + count] by { unfold sketch.codes() }
-      divided.push(Stretch { width, count, content: :literal(literal) })
+      built.push(Stretch { width, count, content: :literal(literal) })
     }
   }
 
-  divided
+  built
+}
+
+// Where `build` gets its codes, which it reads from front to back.
+type Source = listed([u64]) | encoded(Cursor)
+
+// `located` is the stretch that the last code came from, so that the next needs no search.
+type Cursor { encoding: read Encoding, located: Located }
+  claim @encoding.holds(@located)
+
+spec fn Source.codes(self) -> List<u64> {
+  match self {
+    :listed(codes) => codes
+    :encoded(cursor) => cursor.encoding.codes()
+  }
+}
+
+// The first position that can still be read.
+spec fn Source.earliest(self) -> Int {
+  match self {
+    :listed(_) => 0
+    :encoded(cursor) => cursor.located.start
+  }
+}
+
+inline fn Source.code_at(edit self, position: Int) -> u64 {
+  proved require @earliest() <= position < @codes().size
+
+  claim @codes() == old @codes() and @earliest() <= position
+  claim result == @codes()[position]
+  claim never panics
+  claim terminates
+
+  match edit self {
+    :listed(codes) => codes[position]
+    :encoded(cursor) => {
+      cursor.located = cursor.encoding.locate_from(cursor.located, position)
+      cursor.located.code_at(position)
+    }
+  }
 }
 
 pub data WrongWidth { found: u8, expected: Width }
