@@ -5,6 +5,7 @@
 part proofs/cutting, proofs/encoding
 
 import leb128
+import ./piece { Piece }
 import ./plan
 import ./stretch { Run, Sketch, Stretch, Width, max_count }
 
@@ -133,12 +134,11 @@ pub fn Encoding.compacted(self) -> Encoding {
 
 // Writes each of a plan's pieces as a stretch. It's inline so that the kind of source is settled
 // when the program is built. Testing that at each code makes `pack` slower.
-inline fn build(take source: Source, width: Width, pieces: [plan.Piece]) -> Encoding {
+inline fn build(take source: Source, width: Width, pieces: [Piece]) -> Encoding {
   spec codes = old source.codes()
 
   proved require source.earliest() == 0, every code in codes { code <= stretch.max_code(width) }
   proved require plan.divided_size(codes, width, pieces, codes.size) is not none
-  proved require every piece in pieces { not piece.is_run or piece.count > 1 }
 
   claim result.width == width
   claim result.codes() == codes
@@ -156,9 +156,9 @@ inline fn build(take source: Source, width: Width, pieces: [plan.Piece]) -> Enco
       and size == built.body.size
     invariant rest.codes() == codes and rest.earliest() <= built.size
 
-    (start, count) = (built.size, piece.count)
+    (start, count) = (built.size, piece.count())
     proof plan.next_piece_fits(codes, width, pieces, done)
-    if piece.is_run {
+    if piece.is_run() {
       first = rest.code_at(start)
       run = Run { first, step: stretch.step_between(first, rest.code_at(start + 1), width) }
       proof run_has_its_codes(codes, start, Sketch { width, count, run, stored: [] })

@@ -6,20 +6,18 @@
 
 part proofs/plan, proofs/runs, proofs/turns
 
+import ./piece { Piece }
 import ./stretch {
   Count, Stretch, Width, header_bytes, header_size, run_payload_size, step_between,
 }
 
-// The next `count` codes, which are to be written as a run or else as a literal.
-pub data Piece { count: Count, is_run: Bool }
-
 // The bytes that the pieces take, or none unless they're a division of codes[..end].
 pub spec fn divided_size(codes: [u64], width: Width, pieces: [Piece], end: Int) -> Int? {
   last = pieces.last() else return if end == 0 { some(0) } else { none }
-  start = end - last.count
-  if not fits(codes, width, last.is_run, start, end) { return none }
+  start = end - last.count()
+  if not fits(codes, width, last.is_run(), start, end) { return none }
   before = try divided_size(codes, width, pieces[..pieces.size - 1], start)
-  before + piece_size(codes, width, last.is_run, start, end)
+  before + piece_size(codes, width, last.is_run(), start, end)
 }
 
 // Any codes can be a literal, but those of a run all have to be one step apart.
@@ -57,20 +55,18 @@ pub fn cheapest_division(codes: [u64], width: Width) -> List<Piece> {
     none_is_below_least(codes, width, other, codes.size)
   }
 
-  claim every piece in result { not piece.is_run or piece.count > 1 }
   claim never panics
   claim terminates
 
-  // The last piece of the cheapest division of each prefix: its count, negated if it's a literal.
-  var last_pieces = List.filled(codes.size, 0)
+  // The last piece of the cheapest division of each prefix.
+  var last_pieces = List.filled(codes.size, Piece.literal(0, 1))
   var search = Search { width, codes: proof_only(codes) }
   for at, code in codes {
     // The search has seen just the codes before this one.
     invariant search.is_right() and search.at == at
 
     // Each entry so far ends a cheapest division of its prefix.
-    invariant every i in 0..at { is_best_last(codes, width, last_pieces[i], i + 1) }
-    invariant every i in 0..at { last_pieces[i] != 1 }
+    invariant every i in 0..at { ends_best(codes, width, last_pieces[i], i + 1) }
 
     last_pieces[at] = search.add(code)
   }
@@ -80,8 +76,8 @@ pub fn cheapest_division(codes: [u64], width: Width) -> List<Piece> {
   pieces
 }
 
-fn trace_back(last_pieces: [Int]) -> List<Piece> {
-  proved require every i, last in last_pieces { 1 <= max(last, -last) <= i + 1 }
+fn trace_back(last_pieces: [Piece]) -> List<Piece> {
+  proved require every i, last in last_pieces { last.count() <= i + 1 }
 
   claim result == traced(last_pieces, last_pieces.size)
   claim never panics
@@ -91,9 +87,9 @@ fn trace_back(last_pieces: [Int]) -> List<Piece> {
   while end > 0 {
     invariant traced(last_pieces, last_pieces.size) == traced(last_pieces, end) + pieces.reversed()
 
-    piece = Piece { count: last_pieces[end - 1].abs(), is_run: last_pieces[end - 1] > 0 }
+    piece = last_pieces[end - 1]
     pieces.push(piece)
-    end -= piece.count
+    end -= piece.count()
   }
 
   pieces.reverse()
@@ -120,13 +116,14 @@ pub spec fn Planner.is_right(self) -> Bool {
 }
 
 // The cheapest divisions of the first `end` codes, and of more up to the next turn, all end in a
-// piece that has the same start and kind. `last` is that piece at `end`, as `Search.add` gives it.
-data Turn { end: Size, last: Int }
+// piece that has the same start and kind. `last` is that piece at `end`.
+type Turn { end: Size, last: Piece }
+  claim @last.count() <= @end
 
-fn Turn.piece_to(self, end: Int) -> Int {
-  claim result == last_at(self, end)
+fn Turn.piece_to(self, end: Size) -> Piece {
+  proved require @end <= end
 
-  if @last > 0 { @last + (end - @end) } else { @last - (end - @end) }
+  @last.longer_by(end - @end)
 }
 
 pub fn Planner.new(width: Width, codes: ProofOnly<List<u64>>) -> Planner {
@@ -161,7 +158,7 @@ pub fn Planner.add(edit self, next: Stretch) {
     prove turns_are_best(codes, width, @turns, @search.at)
 
     // From its third code on, the search has this run's step and has settled where to start it.
-    if next.content is :run(_) and last > 0 and 2 <= index < next.count - 1 {
+    if next.content is :run(_) and last.is_run() and 2 <= index < next.count - 1 {
       @search.pass_over(next.count - 1 - index, next.code_at(next.count - 1))
       return
     }
@@ -172,20 +169,18 @@ pub fn Planner.cheapest_division(self) -> List<Piece> {
   proved require @is_right()
 
   claim divided_size(@codes(), @width(), result, @at()) == some(least(@codes(), @width(), @at()))
-  claim every piece in result { not piece.is_run or piece.count > 1 }
   claim never panics
   claim terminates
 
   proof traced_turns_are_least(@codes(), @width(), @turns, @at(), @at())
-  proof turns_fit(@codes(), @width(), @turns, @at())
   var pieces = List<Piece>(), end: Int = @search.at
   for index, turn in reverse @turns {
     invariant traced_turns(@turns, @at()) == traced_turns(@turns[..index], end) + pieces.reversed()
 
     if turn.end <= end {
-      piece = Piece { count: turn.piece_to(end).abs(), is_run: turn.last > 0 }
+      piece = turn.piece_to(end)
       pieces.push(piece)
-      end -= piece.count
+      end -= piece.count()
     }
   }
 
@@ -216,14 +211,13 @@ type Search {
   steady_from: ProofOnly<Int> = proof_only(0),
 }
 
-// Takes the next code, and returns the last piece of the cheapest division that ends with it: its
-// count, negated if it's a literal.
-inline fn Search.add(edit self, code: u64) -> Int {
+// Takes the next code, and returns the last piece of the cheapest division that ends with it.
+inline fn Search.add(edit self, code: u64) -> Piece {
   proved require @is_right(), @codes.get(@at) == code
 
   claim @is_right() and @at == old @at + 1 and @codes == old @codes and @width == old @width
-  claim is_best_last(@codes, @width, result, @at) and result != 1
-  claim if result > 0 { result == @at - @run.at }
+  claim ends_best(@codes, @width, result, @at)
+  claim if result.is_run() { result.count() == @at - @run.at }
   claim never panics
   claim terminates
 
@@ -234,7 +228,7 @@ inline fn Search.add(edit self, code: u64) -> Int {
   // Taking off the bytes of the codes before each start makes the starts comparable.
   @literals.add(at, @size - at * @width)
   literal = @literals.cheapest(end)
-  var best_size = literal.cost + end * @width, last_piece = literal.at - end
+  var best_size = literal.cost + end * @width, last_piece = Piece.literal(literal.at, end)
   proof finds_best(@literals.kept, codes, @width, end, literal)
 
   if at > 0 {
@@ -255,11 +249,11 @@ inline fn Search.add(edit self, code: u64) -> Int {
     run_size = @run_size(end)
     if run_size <= best_size {
       best_size = run_size
-      last_piece = end - @run.at
+      last_piece = Piece.run(@run.at, end)
     }
   }
 
-  proof is_least(codes, @width, last_piece, end, best_size)
+  proof is_least(codes, @width, last_piece.is_run(), end - last_piece.count(), end, best_size)
   @at = end
   @last_code = code
   @earlier_size = @size
@@ -272,10 +266,10 @@ inline fn Search.add(edit self, code: u64) -> Int {
 fn Search.pass_over(edit self, count: Count, last_code: u64) {
   proved require @is_right(), @codes.get(@at + count - 1) == last_code, @steady_from + 3 <= @at
   proved require fits(@codes, @width, true, @at - 2, @at + count)
-  proved require is_best_last(@codes, @width, @at - @run.at, @at)
+  proved require is_best_last(@codes, @width, true, @run.at, @at)
 
   claim @is_right() and @at == old @at + count and @codes == old @codes and @width == old @width
-  claim every later in old @at..@at + 1 { is_best_last(@codes, @width, later - old @run.at, later) }
+  claim every later in old @at..@at + 1 { is_best_last(@codes, @width, true, old @run.at, later) }
   claim never panics
   claim terminates
 
@@ -283,7 +277,7 @@ fn Search.pass_over(edit self, count: Count, last_code: u64) {
   spec at = @at
   spec end = @at + count
   spec earlier_literals = @literals.kept
-  prove every later in at..end + 1 { is_best_last(codes, @width, later - @run.at, later) } by {
+  prove every later in at..end + 1 { is_best_last(codes, @width, true, @run.at, later) } by {
     run_stays_best(codes, @width, @steady_from, at, later, end)
   }
 
@@ -293,7 +287,7 @@ fn Search.pass_over(edit self, count: Count, last_code: u64) {
     run_is_cheap(codes, @width, @run.at, earlier, end - 1)
   }
 
-  prove is_best_last(codes, @width, end - 1 - @run.at, end - 1)
+  prove is_best_last(codes, @width, true, @run.at, end - 1)
   @at += count
   @last_code = last_code
   @earlier_size = @run_size(@at - 1)

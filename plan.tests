@@ -4,9 +4,9 @@ import ./tests/model
 fn planned_size(codes: [u64], width: Width) -> Int {
   var size = 0, start = 0
   for piece in cheapest_division(codes, width) {
-    covered = codes[start..start + piece.count]
-    size += model.header_size(piece.count)
-    if piece.is_run {
+    covered = codes[start..start + piece.count()]
+    size += model.header_size(piece.count())
+    if piece.is_run() {
       step = model.signed_step(covered[0], covered[1], width)
       for i in 1..covered.size {
         expect model.signed_step(covered[i - 1], covered[i], width) == step
@@ -14,18 +14,18 @@ fn planned_size(codes: [u64], width: Width) -> Int {
 
       size += width + if step == 0 { 0 } else { model.step_size(step) }
     } else {
-      size += piece.count * width
+      size += piece.count() * width
     }
 
-    start += piece.count
+    start += piece.count()
   }
 
   expect start == codes.size
   size
 }
 
-fn as_run(count: Count) -> Piece { Piece { count, is_run: true } }
-fn as_literal(count: Count) -> Piece { Piece { count, is_run: false } }
+fn as_run(count: Count) -> Piece { Piece.run(0, count) }
+fn as_literal(count: Count) -> Piece { Piece.literal(0, count) }
 
 // No three neighbors are steady, and no step is short.
 fn noise(count: Int) -> List<u64> { List.filled_by(count, i => u64(100 + i % 2 * 100)) }

@@ -94,10 +94,12 @@ proof fn run_has_code(
   }
 }
 
-spec fn pieces_of(sketches: [Sketch]) -> List<plan.Piece> {
+// A repeat or steps of one code are weighed as a literal, which is no larger.
+spec fn pieces_of(sketches: [Sketch]) -> List<Piece> {
   last = sketches.last() else return []
+  is_run = last.run is not none and last.count > 1
   pieces_of(sketches[..sketches.size - 1])
-    + [plan.Piece { count: last.count, is_run: last.run is not none }]
+    + [if is_run { Piece.run(0, last.count) } else { Piece.literal(0, last.count) }]
 }
 
 // Any stretches that stand for some of the codes are a division that the plan has weighed, and take

@@ -48,9 +48,9 @@ pub proof fn none_is_below_least(codes: [u64], width: Width, pieces: [Piece], en
     least(codes, width, end) <= size
   }
 
-  if pieces.last() is some(last) and fits(codes, width, last.is_run, end - last.count, end) {
-    none_is_below_least(codes, width, pieces[..pieces.size - 1], end - last.count)
-    least_is_below(codes, width, last.is_run, end - last.count, end - 1, end)
+  if pieces.last() is some(last) and fits(codes, width, last.is_run(), end - last.count(), end) {
+    none_is_below_least(codes, width, pieces[..pieces.size - 1], end - last.count())
+    least_is_below(codes, width, last.is_run(), end - last.count(), end - 1, end)
   }
 }
 
@@ -71,22 +71,25 @@ proof fn least_is_above(codes: [u64], width: Width, latest: Int, end: Int, size:
   if latest > 0 { least_is_above(codes, width, latest - 1, end, size) }
 }
 
-// Whether an entry of `last_pieces` is the last piece of a cheapest division of codes[..end].
-spec fn is_best_last(codes: [u64], width: Width, last: Int, end: Int) -> Bool {
-  fits(codes, width, last > 0, end - max(last, -last), end)
-    and least(codes, width, end)
-      == size_with_last(codes, width, last > 0, end - max(last, -last), end)
+// Whether some cheapest division of codes[..end] has start..end as its last piece.
+spec fn is_best_last(codes: [u64], width: Width, is_run: Bool, start: Int, end: Int) -> Bool {
+  fits(codes, width, is_run, start, end)
+    and least(codes, width, end) == size_with_last(codes, width, is_run, start, end)
 }
 
-proof fn is_least(codes: [u64], width: Width, last: Int, end: Int, size: Int) {
-  require fits(codes, width, last > 0, end - max(last, -last), end),
-    size == size_with_last(codes, width, last > 0, end - max(last, -last), end),
+spec fn ends_best(codes: [u64], width: Width, last: Piece, end: Int) -> Bool {
+  is_best_last(codes, width, last.is_run(), end - last.count(), end)
+}
+
+proof fn is_least(codes: [u64], width: Width, is_run: Bool, start: Int, end: Int, size: Int) {
+  require fits(codes, width, is_run, start, end),
+    size == size_with_last(codes, width, is_run, start, end),
     is_lower_bound(codes, width, end, size)
 
-  claim size == least(codes, width, end) and is_best_last(codes, width, last, end)
+  claim size == least(codes, width, end) and is_best_last(codes, width, is_run, start, end)
 
   least_is_above(codes, width, end - 1, end, size)
-  least_is_below(codes, width, last > 0, end - max(last, -last), end - 1, end)
+  least_is_below(codes, width, is_run, start, end - 1, end)
 }
 
 // Whether `start` is the earliest place from which the codes up to `end` are one step apart.
@@ -188,31 +191,23 @@ proof fn headers_grow(count: Int, larger: Int) {
 }
 
 // The division of the first `end` codes that `last_pieces` describes.
-spec fn traced(last_pieces: [Int], end: Int) -> List<Piece> {
-  claim if every last in last_pieces { last != 1 } {
-    every piece in result { not piece.is_run or piece.count > 1 }
-  }
-
-  if not (0 < end <= last_pieces.size) { return [] }
-  last = last_pieces[end - 1]
-  count = max(last, -last)
-  if not (1 <= count <= 1 << 56) { return [] }
-  traced(last_pieces, end - count) + [Piece { count, is_run: last > 0 }]
+spec fn traced(last_pieces: [Piece], end: Int) -> List<Piece> {
+  last = last_pieces.get(end - 1) else return []
+  traced(last_pieces, end - last.count()) + [last]
 }
 
-proof fn traced_is_least(codes: [u64], width: Width, last_pieces: [Int], end: Int) {
-  require 0 <= end <= last_pieces.size <= 1 << 56,
-    every i in 0..last_pieces.size { is_best_last(codes, width, last_pieces[i], i + 1) }
+proof fn traced_is_least(codes: [u64], width: Width, last_pieces: [Piece], end: Int) {
+  require 0 <= end <= last_pieces.size,
+    every i, last in last_pieces { ends_best(codes, width, last, i + 1) }
 
   claim divided_size(codes, width, traced(last_pieces, end), end) == some(least(codes, width, end))
 
   if end > 0 {
-    last = last_pieces[end - 1]
-    traced_is_least(codes, width, last_pieces, end - max(last, -last))
+    traced_is_least(codes, width, last_pieces, end - last_pieces[end - 1].count())
   }
 }
 
-pub spec fn covered_by(pieces: [Piece]) -> Int { pieces.sum(piece => piece.count) }
+pub spec fn covered_by(pieces: [Piece]) -> Int { pieces.sum(piece => piece.count()) }
 
 pub proof fn prefix_is_divided(codes: [u64], width: Width, pieces: [Piece], end: Int, done: Int) {
   require divided_size(codes, width, pieces, end) is not none, 0 <= done <= pieces.size
@@ -223,7 +218,7 @@ pub proof fn prefix_is_divided(codes: [u64], width: Width, pieces: [Piece], end:
 
   if pieces.last() is some(last) {
     before = pieces[..pieces.size - 1]
-    prefix_is_divided(codes, width, before, end - last.count, min(done, before.size))
+    prefix_is_divided(codes, width, before, end - last.count(), min(done, before.size))
   }
 }
 
@@ -232,11 +227,11 @@ pub proof fn next_piece_fits(codes: [u64], width: Width, pieces: [Piece], done: 
 
   spec piece = pieces[done]
   spec start = covered_by(pieces[..done])
-  spec end = start + piece.count
-  claim end == covered_by(pieces[..done + 1]) and fits(codes, width, piece.is_run, start, end)
+  spec end = start + piece.count()
+  claim end == covered_by(pieces[..done + 1]) and fits(codes, width, piece.is_run(), start, end)
   claim divided_size(codes, width, pieces[..done], start) is some(size)
     and divided_size(codes, width, pieces[..done + 1], end) is some(larger)
-    and larger == size + piece_size(codes, width, piece.is_run, start, end)
+    and larger == size + piece_size(codes, width, piece.is_run(), start, end)
 
   prefix_is_divided(codes, width, pieces, codes.size, done + 1)
 }

@@ -121,9 +121,9 @@ proof fn run_stays_best(codes: [u64], width: Width, from: Int, at: Int, later: I
   require 0 <= from,
     from + 3 <= at <= later <= end <= codes.size,
     steps_agree_from(codes, width, from, end),
-    is_best_last(codes, width, at - best, at)
+    is_best_last(codes, width, true, best, at)
 
-  claim is_best_last(codes, width, later - best, later)
+  claim is_best_last(codes, width, true, best, later)
 
   decreases later
 
@@ -136,15 +136,15 @@ proof fn run_stays_best(codes: [u64], width: Width, from: Int, at: Int, later: I
       literal_grows(codes, width, start, later - 1, later)
     }
 
-    is_least(codes, width, later - best, later, size)
+    is_least(codes, width, true, best, later, size)
   }
 }
 
 // While a run is the best last piece, a literal's later start costs no more than an earlier one.
 proof fn run_is_cheap(codes: [u64], width: Width, start: Int, earlier: Int, later: Int) {
   require start + 2 <= earlier <= later,
-    is_best_last(codes, width, earlier - start, earlier),
-    is_best_last(codes, width, later - start, later)
+    is_best_last(codes, width, true, start, earlier),
+    is_best_last(codes, width, true, start, later)
 
   claim literal_cost(codes, width, later) <= literal_cost(codes, width, earlier)
 
