@@ -28,8 +28,8 @@ pub fn Piece.count(self) -> Int { @signed_count.abs() }
 pub fn Piece.is_run(self) -> Bool { @signed_count > 0 }
 
 // The same kind of piece, with `more` codes added.
-pub fn Piece.longer_by(self, more: Int) -> Piece {
-  proved require 0 <= more <= max_count - @count()
+pub fn Piece.longer_by(self, more: Size) -> Piece {
+  proved require @count() + more <= max_count
 
-  Piece { signed_count: if @is_run() { @signed_count + more } else { @signed_count - more } }
+  Piece { signed_count: @signed_count + if @is_run() { more } else { -more } }
 }

@@ -4,7 +4,7 @@
 // stretch. Trying every start for that stretch would take quadratic time, but only a handful of
 // starts can ever win (see Starts and Search), so this takes linear time.
 
-part proofs/plan, proofs/runs, proofs/turns
+part proofs/plan, proofs/runs, proofs/tracing
 
 import ./piece { Piece }
 import ./stretch {
@@ -58,7 +58,6 @@ pub fn cheapest_division(codes: [u64], width: Width) -> List<Piece> {
   claim never panics
   claim terminates
 
-  // The last piece of the cheapest division of each prefix.
   var last_pieces = List.filled(codes.size, Piece.literal(0, 1))
   var search = Search { width, codes: proof_only(codes) }
   for at, code in codes {
@@ -71,23 +70,48 @@ pub fn cheapest_division(codes: [u64], width: Width) -> List<Piece> {
     last_pieces[at] = search.add(code)
   }
 
-  pieces = trace_back(last_pieces)
-  proof traced_is_least(codes, width, last_pieces, codes.size)
-  pieces
+  proof traced_is_least(codes, width, :table(last_pieces), codes.size)
+  trace_back(:table(last_pieces), codes.size)
 }
 
-fn trace_back(last_pieces: [Piece]) -> List<Piece> {
-  proved require every i, last in last_pieces { last.count() <= i + 1 }
+// The last piece of the cheapest division of each prefix, noted in one of two ways to save memory.
+//
+// A table has a Piece for each code. That suits a plain list, but a run of a trillion codes would
+// never fit. Turns note only where the last piece's start or kind changes, so a run needs just a
+// few. But that can change at every code, and a Turn takes 16 bytes where a Piece takes 8, so
+// `pack` could need twice the room for turns as it does for a table.
+type LastPieces = table([Piece]) | turns([Turn])
 
-  claim result == traced(last_pieces, last_pieces.size)
+// The cheapest divisions of the first `end` codes, and of more up to the next turn, all end in a
+// piece that has the same start and kind. `last` is that piece at `end`.
+type Turn { end: Size, last: Piece }
+  claim @last.count() <= @end
+
+fn Turn.piece_to(self, end: Size) -> Piece {
+  proved require @end <= end
+
+  @last.longer_by(end - @end)
+}
+
+// Returns the cheapest division of the first `size` codes, by following its pieces from the last.
+// It's inline so that the way they were noted is settled when the program is built.
+inline fn trace_back(last_pieces: LastPieces, size: Size) -> List<Piece> {
+  proved require every end in 1..size + 1 {
+    last_pieces.at(end) is some(last) and last.count() <= end
+  }
+
+  claim result == traced(last_pieces, size)
   claim never panics
   claim terminates
 
-  var pieces = List<Piece>(), end: Int = last_pieces.size
+  var rest = last_pieces, pieces = List<Piece>(), end: Int = size
   while end > 0 {
-    invariant traced(last_pieces, last_pieces.size) == traced(last_pieces, end) + pieces.reversed()
+    invariant traced(last_pieces, size) == traced(last_pieces, end) + pieces.reversed()
+    invariant end <= size
+      and every earlier in 1..end + 1 { rest.at(earlier) == last_pieces.at(earlier) }
+    decreases end
 
-    piece = last_pieces[end - 1]
+    piece = rest.go_back_to(end)
     pieces.push(piece)
     end -= piece.count()
   }
@@ -96,10 +120,38 @@ fn trace_back(last_pieces: [Piece]) -> List<Piece> {
   pieces
 }
 
-// Finds the same division for codes that come in stretches, without expanding their runs.
-//
-// It can't note a last piece for each prefix, so it notes only where that piece's start or kind
-// changes. A plain list keeps its table, which is half the size when that's at every code.
+// Returns the last piece of the first `end` codes. It drops any later turns, so that the next call
+// needn't pass them again.
+inline fn LastPieces.go_back_to(edit self, end: Size) -> Piece {
+  proved require @at(end) is not none
+
+  claim some(result) == (old self).at(end)
+  claim every earlier in 1..end + 1 { @at(earlier) == (old self).at(earlier) }
+  claim never panics
+  claim terminates
+
+  match edit self {
+    :table(pieces) => pieces[end - 1]
+    :turns(turns) => {
+      spec all = turns
+      while turns[turns.size - 1].end > end {
+        invariant every earlier in 1..end + 1 {
+          piece_by_turns(turns, earlier) == piece_by_turns(all, earlier)
+        }
+
+        invariant piece_by_turns(turns, end) is not none
+        decreases turns.size
+
+        turns = turns[..turns.size - 1]
+      }
+
+      turns[turns.size - 1].piece_to(end)
+    }
+  }
+}
+
+// Finds the same division as `cheapest_division` for codes that come in stretches, without
+// expanding their runs.
 pub type Planner { search: Search, turns: List<Turn> = [] }
 
 // Whether it has planned the first `at` of these codes.
@@ -113,17 +165,6 @@ pub spec fn Planner.at(self) -> Int { @search.at }
 
 pub spec fn Planner.is_right(self) -> Bool {
   @search.is_right() and turns_are_best(@codes(), @width(), @turns, @at())
-}
-
-// The cheapest divisions of the first `end` codes, and of more up to the next turn, all end in a
-// piece that has the same start and kind. `last` is that piece at `end`.
-type Turn { end: Size, last: Piece }
-  claim @last.count() <= @end
-
-fn Turn.piece_to(self, end: Size) -> Piece {
-  proved require @end <= end
-
-  @last.longer_by(end - @end)
 }
 
 pub fn Planner.new(width: Width, codes: ProofOnly<List<u64>>) -> Planner {
@@ -158,7 +199,7 @@ pub fn Planner.add(edit self, next: Stretch) {
     prove turns_are_best(codes, width, @turns, @search.at)
 
     // From its third code on, the search has this run's step and has settled where to start it.
-    if next.content is :run(_) and last.is_run() and 2 <= index < next.count - 1 {
+    if 2 <= index < next.count - 1 and next.content is :run(_) and last.is_run() {
       @search.pass_over(next.count - 1 - index, next.code_at(next.count - 1))
       return
     }
@@ -172,20 +213,8 @@ pub fn Planner.cheapest_division(self) -> List<Piece> {
   claim never panics
   claim terminates
 
-  proof traced_turns_are_least(@codes(), @width(), @turns, @at(), @at())
-  var pieces = List<Piece>(), end: Int = @search.at
-  for index, turn in reverse @turns {
-    invariant traced_turns(@turns, @at()) == traced_turns(@turns[..index], end) + pieces.reversed()
-
-    if turn.end <= end {
-      piece = turn.piece_to(end)
-      pieces.push(piece)
-      end -= piece.count()
-    }
-  }
-
-  pieces.reverse()
-  pieces
+  proof traced_is_least(@codes(), @width(), :turns(@turns), @at())
+  trace_back(:turns(@turns), @search.at)
 }
 
 // What the search has to remember of the codes so far, which is the same however many there are.

@@ -190,23 +190,6 @@ proof fn headers_grow(count: Int, larger: Int) {
   if count > 32 { headers_grow((count + 127) / 128, (larger + 127) / 128) }
 }
 
-// The division of the first `end` codes that `last_pieces` describes.
-spec fn traced(last_pieces: [Piece], end: Int) -> List<Piece> {
-  last = last_pieces.get(end - 1) else return []
-  traced(last_pieces, end - last.count()) + [last]
-}
-
-proof fn traced_is_least(codes: [u64], width: Width, last_pieces: [Piece], end: Int) {
-  require 0 <= end <= last_pieces.size,
-    every i, last in last_pieces { ends_best(codes, width, last, i + 1) }
-
-  claim divided_size(codes, width, traced(last_pieces, end), end) == some(least(codes, width, end))
-
-  if end > 0 {
-    traced_is_least(codes, width, last_pieces, end - last_pieces[end - 1].count())
-  }
-}
-
 pub spec fn covered_by(pieces: [Piece]) -> Int { pieces.sum(piece => piece.count()) }
 
 pub proof fn prefix_is_divided(codes: [u64], width: Width, pieces: [Piece], end: Int, done: Int) {
