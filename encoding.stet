@@ -7,6 +7,7 @@ part proofs/cutting, proofs/encoding
 import leb128
 import ./piece { Piece }
 import ./plan
+import ./refusals { OverLimit, PartOverLimit, PartRefusal, PartWrongWidth, Refusal, WrongWidth }
 import ./stretch { Run, Sketch, Stretch, Width, max_count }
 
 // A search reads up to this many headers, and in return the marks take only a byte per stretch.
@@ -220,51 +221,6 @@ inline fn Source.code_at(edit self, position: Int) -> u64 {
     :encoded(cursor) => {
       cursor.located = cursor.encoding.locate_from(cursor.located, position)
       cursor.located.code_at(position)
-    }
-  }
-}
-
-pub data WrongWidth { found: u8, expected: Width }
-pub data OverLimit { size: Int, max_values: Size }
-
-// `damaged` has the offset of the first thing that's missing, impossible or left over.
-pub type Refusal = wrong_width(WrongWidth) | over_limit(OverLimit) | damaged(Size)
-
-Refusal is Shown {
-  fn text(self) -> Text {
-    match self {
-      :wrong_width(e) => "the packed values have a width of {e.found}, and not {e.expected}"
-      :over_limit(e) => "there are {e.size} packed values, but max_values is {e.max_values}"
-      :damaged(offset) => "the packed values are damaged at byte {offset}"
-    }
-  }
-}
-
-pub data PartWrongWidth { offset: Size, found: u8, expected: Width }
-
-// `size` counts up to the end of the refused part, and so may be beyond a Size.
-pub data PartOverLimit { offset: Size, size: Int, max_values: Size }
-
-// The same kinds as a Refusal, but each has the offset where the refused part begins.
-pub type PartRefusal = wrong_width(PartWrongWidth) | over_limit(PartOverLimit) | damaged(Size)
-
-// The byte where the refused part begins. The bytes before it load under the same limit.
-pub fn PartRefusal.offset(self) -> Size {
-  match self {
-    :wrong_width(e) => e.offset
-    :over_limit(e) => e.offset
-    :damaged(offset) => offset
-  }
-}
-
-PartRefusal is Shown {
-  fn text(self) -> Text {
-    place = "at byte {@offset()}"
-    match self {
-      :wrong_width(e) => "the packed values {place} have a width of {e.found}, and not {e.expected}"
-      :over_limit(e) =>
-        "there are {e.size} packed values with the part {place}, but max_values is {e.max_values}"
-      :damaged(_) => "the packed values are damaged {place}"
     }
   }
 }

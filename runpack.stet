@@ -13,6 +13,7 @@ part proofs/runpack
 
 import ./encoding { Encoding, Located }
 import ./recording { Recording }
+import ./refusals
 import ./stretch { Run }
 
 // The size of a code, from 1 to 8 bytes.
@@ -149,15 +150,15 @@ NegativeCount is Shown {
 }
 
 // Why `from_bytes` refused its input.
-pub type Refusal = encoding.Refusal
-pub type WrongWidth = encoding.WrongWidth
-pub type OverLimit = encoding.OverLimit
+pub type Refusal = refusals.Refusal
+pub type WrongWidth = refusals.WrongWidth
+pub type OverLimit = refusals.OverLimit
 
 // Why `from_parts` refused its input. Whatever the kind, `offset()` is where the refused part
 // begins.
-pub type PartRefusal = encoding.PartRefusal
-pub type PartWrongWidth = encoding.PartWrongWidth
-pub type PartOverLimit = encoding.PartOverLimit
+pub type PartRefusal = refusals.PartRefusal
+pub type PartWrongWidth = refusals.PartWrongWidth
+pub type PartOverLimit = refusals.PartOverLimit
 
 pub type Packed<T: Packable> { encoding: Encoding } where encoding.width == T.width
 
