@@ -4,7 +4,7 @@
 // This file has how it's stored and saved. Each job that's done with it has a part in encoding/.
 
 part encoding/building, encoding/joining, encoding/loading, encoding/searching, encoding/slicing
-part proofs/cutting, proofs/encoding
+part proofs/building, proofs/encoding, proofs/loading
 
 import leb128
 import ./piece { Piece }
