@@ -1,9 +1,12 @@
 // Why loading refused its input, and how that's put to a user.
 
-import ./stretch { Width }
+import ./stretch { Width, max_count }
 
 pub data WrongWidth { found: u8, expected: Width }
-pub data OverLimit { size: Int, max_values: Size }
+
+// `size` has a Size's range. If it were declared as one, a caller's list of these sizes would
+// become a List<Size>, and code that adds a -1 to it would no longer build.
+pub data OverLimit { size: Int, max_values: Size } where 0 <= size <= max_count
 
 // `damaged` has the offset of the first thing that's missing, impossible or left over.
 pub type Refusal = wrong_width(WrongWidth) | over_limit(OverLimit) | damaged(Size)

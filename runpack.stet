@@ -211,7 +211,6 @@ pub fn pack<T: Packable>(values: [T]) -> Packed<T> fails CodeTooWide {
 // refuses input that has more than `max_values`. Codes aren't mapped to values until they're read.
 pub fn from_bytes<T: Packable>(bytes: [u8], max_values: Size) -> Packed<T> fails Refusal {
   claim if succeeds { result.size() <= max_values }
-  claim if fails :over_limit(e) { 0 <= e.size <= max_size }
 
   // What was saved loads as it was, unless it's over the limit.
   claim every original: Packed<T> {

@@ -34,7 +34,6 @@ pub spec fn are_cut_to(parts: [Encoding], bytes: [u8], width: Width) -> Bool {
 // Input that's larger than it need be is accepted, since slices and joins can be.
 pub fn from_bytes(bytes: [u8], width: Width, max_values: Size) -> Encoding fails Refusal {
   claim if succeeds { result.size <= max_values and result.width == width }
-  claim if fails :over_limit(e) { 0 <= e.size <= max_count }
   claim every original: Encoding {
     if original.is_saved_as(bytes, width) {
       if original.size <= max_values {
@@ -120,7 +119,6 @@ pub fn from_parts(bytes: [u8], width: Width, max_values: Size) -> Encoding fails
 fn load_first(bytes: [u8], width: Width, max_values: Size) -> (Encoding, Size) fails Refusal {
   claim if succeeds { result.0.size <= max_values and result.0.width == width }
   claim if succeeds { 0 < result.1 <= bytes.size }
-  claim if fails :over_limit(e) { 0 <= e.size <= max_count }
   claim if first_part(bytes, width, max_values) is some((size, length)) {
     succeeds and result.0.size == size and result.1 == length
   } else {
