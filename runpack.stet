@@ -121,6 +121,17 @@ CodeTooWide is Shown {
   }
 }
 
+pub spec fn is_too_wide<T: Packable>(value: T) -> Bool { value.to_code() >= 1 << (8 * T.width) }
+
+pub spec fn CodeTooWide.reports<T: Packable>(self, value: T, position: Int) -> Bool {
+  @position == position and @code == value.to_code() and @width == T.width
+}
+
+// It's inline so that its callers' guards follow from its test, and not from a claim.
+inline fn check_width(code: u64, position: Size, width: Width) fails CodeTooWide {
+  if code > stretch.max_code(width) { fail CodeTooWide { position, code, width } }
+}
+
 // A value was read whose code `from_code` refuses.
 pub data UnknownCode { position: Size, code: u64 }
 
@@ -186,24 +197,14 @@ pub spec fn all_saved<T: Packable>(parts: [Packed<T>]) -> List<u8> {
 
 // Returns the smallest encoding of the values, in time that's linear in their number.
 pub fn pack<T: Packable>(values: [T]) -> Packed<T> fails CodeTooWide {
-  claim fails == any value in values { value.to_code() > stretch.max_code(T.width) }
+  claim fails == any value in values { is_too_wide(value) }
   claim if succeeds { result.codes() == values.map(value => value.to_code()) }
-
-  // However else these values are divided into stretches, they're saved in no fewer bytes.
-  claim if succeeds {
-    every other: Packed<T> {
-      if other.codes() == result.codes() { result.saved().size <= other.saved().size }
-    }
-  }
-
+  claim if succeeds { result.is_smallest() }
   claim never panics
   claim terminates
 
   codes = values.map(value => value.to_code())
-  if codes.find_where(code => code > stretch.max_code(T.width)) is some(position) {
-    fail CodeTooWide { position, code: codes[position], width: T.width }
-  }
-
+  for position, code in codes { check_width(code, position, T.width) }
   Packed { encoding: encoding.encode(codes, T.width) }
 }
 
@@ -496,7 +497,9 @@ pub fn Writer.push(edit self, value: T) fails CodeTooWide | TooLong {
   claim terminates
 
   if @size() == max_size { fail TooLong {} }
-  @recording.push(fitting_code(value, @size()))
+  code = value.to_code()
+  check_width(code, @size(), T.width)
+  @recording.push(code)
 }
 
 // Adds all of the values, or none of them.
@@ -516,7 +519,7 @@ pub fn Writer.extend(edit self, values: [T]) fails CodeTooWide | TooLong {
   if values.size > max_size - @size() { fail TooLong {} }
 
   // Mapping each value twice saves keeping a list of their codes.
-  for index, value in values { _ = fitting_code(value, @size() + index) }
+  for index, value in values { check_width(value.to_code(), @size() + index, T.width) }
   for value in values { @push(value) }
 }
 
@@ -571,7 +574,8 @@ pub fn Writer.push_steps(edit self, first: T, step: Int, count: Int)
   if count == 0 { return }
   if count < 0 { fail NegativeCount { count } }
   if count > max_size - @size() { fail TooLong {} }
-  code = fitting_code(first, @size())
+  code = first.to_code()
+  check_width(code, @size(), T.width)
   run = Run { first: code, step: u64.wrap(step) & stretch.max_code(T.width) }
   proof stretch.run_adds_step(run, count, T.width, step)
   @recording.push_run(run, count)
@@ -598,23 +602,10 @@ pub fn Writer.to_packed(self) -> Packed<T> {
   Packed { encoding: @recording.smallest() }
 }
 
-pub spec fn is_too_wide<T: Packable>(value: T) -> Bool { value.to_code() >= 1 << (8 * T.width) }
-
-pub spec fn CodeTooWide.reports<T: Packable>(self, value: T, position: Int) -> Bool {
-  @position == position and @code == value.to_code() and @width == T.width
-}
-
 pub spec fn are_steps(codes: [u64], first: u64, step: Int, width: Width) -> Bool {
   every i, code in codes {
     if i == 0 { code == first } else { code == (codes[i - 1] + step).floor_mod(1 << (8 * width)) }
   }
-}
-
-// It's inline so that its callers' guards follow from its test, and not from a claim.
-inline fn fitting_code<T: Packable>(value: T, position: Size) -> u64 fails CodeTooWide {
-  code = value.to_code()
-  if code > stretch.max_code(T.width) { fail CodeTooWide { position, code, width: T.width } }
-  code
 }
 
 fn value_of<T: Packable>(code: u64, position: Size) -> T fails UnknownCode {
