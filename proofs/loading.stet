@@ -60,7 +60,7 @@ spec fn is_loaded_up_to(bytes: [u8], offset: Size, loaded: [Sketch], original: E
 
 proof fn loading_goes_on(bytes: [u8], offset: Size, loaded: [Sketch], original: Encoding) {
   require original.agrees_with(bytes, original.width),
-    bytes.size <= 1 << 48,
+    bytes.size <= stretch.max_list_size,
     are_first_stretches(bytes, offset, loaded, original)
 
   claim is_loaded_up_to(bytes, offset, loaded, original)
@@ -143,7 +143,7 @@ proof fn parts_divide(parts: [Encoding], at: Int) {
 
 // Where stretches of exactly `count` codes end, if there are some at this offset.
 spec fn stretches_end(bytes: [u8], offset: Size, width: Width, count: Int) -> Int? {
-  require offset <= bytes.size <= 1 << 48
+  require offset <= bytes.size <= stretch.max_list_size
 
   claim if result is some(end) { offset <= end <= bytes.size }
   decreases bytes.size - offset
@@ -156,7 +156,7 @@ spec fn stretches_end(bytes: [u8], offset: Size, width: Width, count: Int) -> In
 // The number of codes and of bytes in the part that the bytes begin with, if it's whole and has no
 // more codes than there's room for.
 spec fn first_part(bytes: [u8], width: Width, room: Int) -> (Int, Int)? {
-  require bytes.size <= 1 << 48
+  require bytes.size <= stretch.max_list_size
 
   claim if result is some((size, length)) { 0 <= size <= room and 0 < length <= bytes.size }
 
@@ -169,7 +169,7 @@ spec fn first_part(bytes: [u8], width: Width, room: Int) -> (Int, Int)? {
 
 // The bytes that are taken by as many whole parts as there's room for.
 pub spec fn sound_length(bytes: [u8], width: Width, room: Int) -> Int {
-  require bytes.size <= 1 << 48
+  require bytes.size <= stretch.max_list_size
 
   claim 0 <= result <= bytes.size
   decreases bytes.size
@@ -180,7 +180,7 @@ pub spec fn sound_length(bytes: [u8], width: Width, room: Int) -> Int {
 
 // Cutting the bytes makes no more of them sound, and no fewer unless it cuts into those that were.
 pub proof fn cut_keeps_sound_parts(bytes: [u8], cut: Int, width: Width, room: Int) {
-  require 0 <= cut <= bytes.size <= 1 << 48
+  require 0 <= cut <= bytes.size <= stretch.max_list_size
 
   claim if sound_length(bytes, width, room) <= cut {
     sound_length(bytes[..cut], width, room) == sound_length(bytes, width, room)
@@ -195,7 +195,7 @@ pub proof fn cut_keeps_sound_parts(bytes: [u8], cut: Int, width: Width, room: In
 }
 
 proof fn cut_keeps_first_part(bytes: [u8], cut: Int, width: Width, room: Int) {
-  require 0 <= cut <= bytes.size <= 1 << 48
+  require 0 <= cut <= bytes.size <= stretch.max_list_size
 
   spec whole = first_part(bytes, width, room)
   claim first_part(bytes[..cut], width, room)
@@ -211,7 +211,7 @@ proof fn cut_keeps_first_part(bytes: [u8], cut: Int, width: Width, room: Int) {
 }
 
 proof fn cut_keeps_stretches(bytes: [u8], cut: Int, offset: Size, width: Width, count: Int) {
-  require offset <= cut <= bytes.size <= 1 << 48
+  require offset <= cut <= bytes.size <= stretch.max_list_size
 
   spec whole = stretches_end(bytes, offset, width, count)
   claim stretches_end(bytes[..cut], offset, width, count)

@@ -1,6 +1,10 @@
 // The arithmetic behind stretch.stet's claims.
 part of stretch
 
+// The most items that a list can hold in a running program. A proof's lists have no limit, so a
+// lemma has to require this one before it can pass a list to real code, such as `read`.
+pub const max_list_size = 1 << 48
+
 pub proof fn varint_takes(number: u64) {
   claim leb128.encoding(Int(number)).size == varint_size(number) by { unfold leb128.encoding 10 }
 }
@@ -68,8 +72,8 @@ proof fn slices_agree(whole: Stretch, sliced: Stretch, start: Int, i: Int) {
 
 // A load reads past its code, but what it finds there makes no difference.
 proof fn loads_agree(a: [u8], b: [u8], width: Width) {
-  require width <= a.size <= 1 << 48,
-    width <= b.size <= 1 << 48,
+  require width <= a.size <= max_list_size,
+    width <= b.size <= max_list_size,
     every k in 0..width { a[k] == b[k] }
 
   claim load_code(a, width) == load_code(b, width)
@@ -119,7 +123,7 @@ proof fn word_is(bytes: [u8], number: u64, width: Width) {
 }
 
 proof fn loads_word(bytes: [u8], width: Width) {
-  require width <= bytes.size <= 1 << 48
+  require width <= bytes.size <= max_list_size
 
   claim load_code(bytes, width) == word(bytes[..width])
 
@@ -133,7 +137,7 @@ proof fn code_reads_back(code: u64, width: Width) {
 }
 
 proof fn loads_stored_code(stored: [u8], count: Int, width: Width, i: Int) {
-  require 0 <= i < count, count * width <= stored.size <= 1 << 48
+  require 0 <= i < count, count * width <= stored.size <= max_list_size
 
   claim load_code(stored[i * width..], width) == stored_codes(stored, count, width)[i]
   decreases count
@@ -147,7 +151,7 @@ proof fn loads_stored_code(stored: [u8], count: Int, width: Width, i: Int) {
 
 // Wherever a stretch's bytes are, `read` finds that stretch, and stops at their end.
 pub proof fn reads_back(bytes: [u8], offset: Size, saved: Sketch) {
-  require bytes.size <= 1 << 48, appears_at(bytes, saved.bytes(), offset)
+  require bytes.size <= max_list_size, appears_at(bytes, saved.bytes(), offset)
 
   claim read(bytes, offset, saved.width) is some((found, end))
     and found.sketch() == saved
@@ -165,7 +169,7 @@ pub proof fn reads_back(bytes: [u8], offset: Size, saved: Sketch) {
 
 // If the bytes end partway through a stretch, `read` finds none there.
 pub proof fn cut_is_not_read(bytes: [u8], offset: Size, saved: Sketch) {
-  require offset <= bytes.size <= 1 << 48,
+  require offset <= bytes.size <= max_list_size,
     bytes.size < offset + saved.bytes().size,
     bytes[offset..].is_prefix_of(saved.bytes())
 
@@ -193,7 +197,7 @@ pub proof fn cut_varint_has_no_end(cut: [u8], number: Int) {
 
 // What `read` finds doesn't depend on the bytes after it.
 pub proof fn cut_keeps_stretch(bytes: [u8], cut: Int, offset: Size, width: Width) {
-  require offset <= cut <= bytes.size <= 1 << 48
+  require offset <= cut <= bytes.size <= max_list_size
 
   claim if read(bytes, offset, width) is some((whole, end)) and end <= cut {
     read(bytes[..cut], offset, width) is some((found, found_end))
