@@ -27,9 +27,6 @@ fn planned_size(codes: [u64], width: Width) -> Int {
 fn as_run(count: Count) -> Piece { Piece.run(0, count) }
 fn as_literal(count: Count) -> Piece { Piece.literal(0, count) }
 
-// No three neighbors are steady, and no step is short.
-fn noise(count: Int) -> List<u64> { List.filled_by(count, i => u64(100 + i % 2 * 100)) }
-
 test "divisions worked by hand" {
   expect cheapest_division([], 1).is_empty()
   expect cheapest_division([9], 1) == [as_literal(1)]
@@ -67,6 +64,7 @@ test "mixed spells get the smallest division" (seed: u32, width: Width) {
 }
 
 test "literals near the longest that a two-byte header allows get the smallest division" {
-  codes = noise(each(4063, 4064, 4096)) + [5, 5, 5] + noise(30)
+  bytes = model.noise(each(4063, 4064, 4096)) + [5, 5, 5] + model.noise(30)
+  codes = bytes.map(byte => u64(byte))
   expect planned_size(codes, 1) == model.least_size(codes, 1)
 }

@@ -1,5 +1,5 @@
-import ./tests/model
-import ./tests/raw { Raw }
+import ./tests/model { noise }
+import ./tests/raw { Raw, check_smallest, codes_in, packed_codes }
 
 type Status = idle | busy | down
 
@@ -86,51 +86,32 @@ test "floats come back with the same bits" (singles: List<F32>, doubles: List<F6
 }
 
 fn check_fresh_encoding<n>(seed: u32) {
-  codes = model.sample(seed, n, 8, 50)
-  values = codes.map(code => Raw<n> { code })
-  packed = pack(values)
-  expect packed.size() == values.size and packed.unpack() == values
+  if n > 1 { check_fresh_encoding<n - 1>(seed) }
 
-  preamble_size = if values.size < 128 { 2 } else { 3 }
-  expect packed.to_bytes().size == preamble_size + model.least_size(codes, n)
-  expect packed.byte_size() == packed.to_bytes().size
+  codes = model.sample(seed, n, 8, 50)
+  check_smallest(packed_codes<n>(codes), codes)
 }
 
 test "at every width, a fresh encoding is exact and as small as can be" (seed: u32) {
-  check_fresh_encoding<1>(seed)
-  check_fresh_encoding<2>(seed)
-  check_fresh_encoding<3>(seed)
-  check_fresh_encoding<4>(seed)
-  check_fresh_encoding<5>(seed)
-  check_fresh_encoding<6>(seed)
-  check_fresh_encoding<7>(seed)
   check_fresh_encoding<8>(seed)
 }
 
-// No three neighbors are steady, so any part of it is packed as one literal.
-fn noise(count: Int) -> List<u8> { List.filled_by(count, i => u8(100 + i % 2 * 100)) }
-
 test "a long spell of any kind is one stretch, on both sides of each header size" {
   count = each(32, 4096, 524_288) + each(0, 1)
-  preamble_size = if count < 128 { 2 } else if count < 16_384 { 3 } else { 4 }
-  overhead = preamble_size + model.header_size(count)
+  overhead = model.saved_size(count, model.header_size(count))
   expect pack(List.filled(count, u32(7))).to_bytes().size == overhead + 4
   expect pack(List.filled_by(count, i => u32(3 * i))).to_bytes().size == overhead + 5
   expect pack(noise(count)).to_bytes().size == overhead + count
 }
 
 test "a code that's too wide is refused, and not cut short" {
-  expect pack([Raw<1> { code: 255 }, Raw<1> { code: 256 }]) fails CodeTooWide {
-    position: 1,
-    code: 256,
-    width: 1,
-  }
+  expect packed_codes<1>([255, 256]) fails CodeTooWide { position: 1, code: 256, width: 1 }
 }
 
 const sample_bytes: [u8] = [1, 12, 0x0c, 7, 0x11, 1, 2, 0x0a, 90, 14, 200]
 
 test "what was saved loads again, if the limit allows that many values" (seed: u32) {
-  values = model.sample(seed, 3, 40, 50).map(code => Raw<3> { code })
+  values = raw.values<3>(model.sample(seed, 3, 40, 50))
   bytes = pack(values).to_bytes()
   loaded = from_bytes<Raw<3>>(bytes, values.size)
   expect loaded.unpack() == values and loaded.to_bytes() == bytes
@@ -200,33 +181,18 @@ test "with any one byte changed, input is refused or keeps to the limit" {
   expect accepted >= 5 * 256  // Five of the bytes are codes, which can be anything.
 }
 
-fn check_loading<n>(bytes: [u8]) {
-  loaded = some(from_bytes<Raw<n>>(bytes, 100)) catch _ { none }
-  expect loaded.map(packed => packed.unpack().map(raw => raw.code)) == model.decode(bytes, n, 100)
-}
+fn check_against_decoder<n>(seed: u32, byte: u8) {
+  if n > 1 { check_against_decoder<n - 1>(seed, byte) }
 
-fn check_damage<n>(seed: u32, byte: u8) {
-  saved = pack(model.sample(seed, n, 4, 5).map(code => Raw<n> { code })).to_bytes()
-  for at in 0..=saved.size {
-    (before, after) = (saved[..at], saved[at..])
-    check_loading<n>(before)
-    check_loading<n>(concat([before, [byte], after]))
-    if not after.is_empty() { check_loading<n>(concat([before, [byte], after[1..]])) }
-
-    // This makes a varint that starts here about as wide as a code.
-    check_loading<n>(concat([before, List.filled(n, byte | 0x80), after]))
+  saved = packed_codes<n>(model.sample(seed, n, 4, 5)).to_bytes()
+  for bytes in model.damaged_copies(saved, byte, n) {
+    loaded = some(from_bytes<Raw<n>>(bytes, 100)) catch _ { none }
+    expect loaded.map(packed => codes_in(packed)) == model.decode(bytes, n, 100)
   }
 }
 
 test "at every width, damaged input is read or refused as the format says" (seed: u32, byte: u8) {
-  check_damage<1>(seed, byte)
-  check_damage<2>(seed, byte)
-  check_damage<3>(seed, byte)
-  check_damage<4>(seed, byte)
-  check_damage<5>(seed, byte)
-  check_damage<6>(seed, byte)
-  check_damage<7>(seed, byte)
-  check_damage<8>(seed, byte)
+  check_against_decoder<8>(seed, byte)
 }
 
 test "get agrees with the plain list at every position" (seed: u32) {
@@ -299,7 +265,7 @@ test "counting leaves a long run unexpanded" {
 }
 
 test "every slice agrees with the plain list's, and is no larger than the whole" (seed: u32) {
-  values = model.sample(seed, 3, 6, 8).map(code => Raw<3> { code })
+  values = raw.values<3>(model.sample(seed, 3, 6, 8))
   packed = pack(values)
   for start in -1..=values.size + 1 {
     for end in -1..=values.size + 1 {
@@ -394,6 +360,8 @@ test "no call expands a long run of either kind that lies between other stretche
 
 // If any of these calls stepped through the run, the test would reach its time limit.
 fn check_long_run<n>(first: u64, step: u64) {
+  if n > 1 { check_long_run<n - 1>(first, step) }
+
   mask = u64.max_value() >> (64 - 8 * n)
   length = 1 << 50
   bytes = model.saved_run(n, length, first & mask, step & mask)
@@ -416,13 +384,6 @@ fn check_long_run<n>(first: u64, step: u64) {
 
 test "at every width, no call expands a long run, whatever its step" (first: u64, any_step: u64) {
   step = each(u64(0), any_step, 0 -% any_step)
-  check_long_run<1>(first, step)
-  check_long_run<2>(first, step)
-  check_long_run<3>(first, step)
-  check_long_run<4>(first, step)
-  check_long_run<5>(first, step)
-  check_long_run<6>(first, step)
-  check_long_run<7>(first, step)
   check_long_run<8>(first, step)
 }
 

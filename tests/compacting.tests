@@ -1,6 +1,6 @@
 import runpack { Packed, from_bytes, max_size, pack }
 import ./model { Spell }
-import ./raw { Raw, codes_in, packed_codes }
+import ./raw { Raw, check_smallest, packed_codes }
 
 fn joined<n>(spells: [Spell]) -> Packed<Raw<n>> {
   var packed = packed_codes<n>([])
@@ -43,34 +43,24 @@ test "codes that stand for nothing are kept" {
   expect flags.compacted().to_bytes() == [1, 4, 0x0c, 9]
 }
 
-fn check_compacted<n>(packed: Packed<Raw<n>>, codes: [u64]) {
-  compacted = packed.compacted()
-  expect codes_in(compacted) == codes
-  expect compacted.byte_size() == model.saved_size(codes.size, model.least_size(codes, n))
-}
-
 fn check_joined_and_sliced<n>(seed: u32, cut: u8) {
+  if n > 1 { check_joined_and_sliced<n - 1>(seed, cut) }
+
   spells = model.sample_spells(seed, n, 8, [6, 32])
   noisy = model.sample(seed, n, 3, 12)
   codes = model.codes_of(spells, n) + noisy
   whole = joined<n>(spells).join(packed_codes<n>(noisy))
-  check_compacted<n>(whole, codes)
+  check_smallest(whole.compacted(), codes)
 
   start = cut % codes.size
-  check_compacted<n>(whole.slice(start, codes.size) else panic("it's inside"), codes[start..])
+  sliced = whole.slice(start, codes.size) else panic("it's inside")
+  check_smallest(sliced.compacted(), codes[start..])
 }
 
 test "at every width, a compacted join or slice is exact and as small as can be" (
   seed: u32,
   cut: u8,
 ) {
-  check_joined_and_sliced<1>(seed, cut)
-  check_joined_and_sliced<2>(seed, cut)
-  check_joined_and_sliced<3>(seed, cut)
-  check_joined_and_sliced<4>(seed, cut)
-  check_joined_and_sliced<5>(seed, cut)
-  check_joined_and_sliced<6>(seed, cut)
-  check_joined_and_sliced<7>(seed, cut)
   check_joined_and_sliced<8>(seed, cut)
 }
 

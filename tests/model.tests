@@ -232,6 +232,26 @@ pub fn sample(seed: u32, width: Int, spells: Int, longest: Int) -> List<u64> {
   codes
 }
 
+// No three neighbors are steady and no step is short, so any part of it is packed as one literal.
+pub fn noise(count: Int) -> List<u8> { List.filled_by(count, i => u8(100 + i % 2 * 100)) }
+
+// Copies of some saved bytes, with each kind of damage at each place.
+pub fn damaged_copies(saved: [u8], byte: u8, width: Int) -> List<List<u8>> {
+  var copies = List<List<u8>>()
+  for at in 0..=saved.size {
+    (before, after) = (saved[..at], saved[at..])
+    copies.push(copy before)
+    copies.push(concat([before, saved]))
+    copies.push(concat([before, [byte], after]))
+    if not after.is_empty() { copies.push(concat([before, [byte], after[1..]])) }
+
+    // This makes a varint that starts here about as wide as a code.
+    copies.push(concat([before, List.filled(width, byte | 0x80), after]))
+  }
+
+  copies
+}
+
 fn any_word(edit rng: random.Rng) -> u64 {
   (u64(rng.below(1 << 32)) << 32) | u64(rng.below(1 << 32))
 }

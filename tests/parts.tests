@@ -159,6 +159,8 @@ fn cut_up<n>(codes: [u64], lengths: [u8]) -> List<Packed<Raw<n>>> {
 type Lengths = List<u8> where it.size <= 40
 
 fn check_parts<n>(seed: u32, lengths: [u8]) {
+  if n > 1 { check_parts<n - 1>(seed, lengths) }
+
   codes = model.sample(seed, n, 8, 40)
   var file = List<u8>(), joined = packed_codes<n>([])
   for hour in cut_up<n>(codes, lengths) {
@@ -180,20 +182,13 @@ test "at every width, parts load as their join, and a cut inside one is refused"
   seed: u32,
   lengths: Lengths,
 ) {
-  check_parts<1>(seed, lengths)
-  check_parts<2>(seed, lengths)
-  check_parts<3>(seed, lengths)
-  check_parts<4>(seed, lengths)
-  check_parts<5>(seed, lengths)
-  check_parts<6>(seed, lengths)
-  check_parts<7>(seed, lengths)
   check_parts<8>(seed, lengths)
 }
 
 type Outcome = loaded(List<u8>) | refused(PartRefusal)
 
-// The ticket's rules, by the older calls alone. A part is the shortest input that `from_bytes`
-// takes.
+// A slow model of `from_parts`, made of `from_bytes` and `join`. A part is the shortest input that
+// `from_bytes` takes.
 fn load_one_by_one<n>(bytes: [u8], max_values: Size) -> Packed<Raw<n>> fails PartRefusal {
   var joined = packed_codes<n>([]) catch _ { panic("no code is too wide") }
   var start = 0
@@ -240,25 +235,17 @@ fn longest_that_loads<n>(bytes: [u8], max_values: Size) -> Int {
   panic("no bytes are an empty sequence")
 }
 
-fn check_damage<n>(seed: u32, byte: u8, max_values: Size) {
+fn check_damaged_parts<n>(seed: u32, byte: u8, max_values: Size) {
   saved =
     cut_up<n>(model.sample(seed, n, 4, 5), [byte % 3, 2, 125]).flat_map(hour => hour.to_bytes())
-  for at in 0..=saved.size {
-    (before, after) = (saved[..at], saved[at..])
-    check_loading<n>(before, max_values)
-    check_loading<n>(concat([before, [byte], after]), max_values)
-    check_loading<n>(concat([before, saved]), max_values)
-    if not after.is_empty() {
-      check_loading<n>(concat([before, [byte], after[1..]]), max_values)
-    }
-  }
+  for bytes in model.damaged_copies(saved, byte, n) { check_loading<n>(bytes, max_values) }
 }
 
 test "each part of damaged input is read or refused as it would be alone" (seed: u32, byte: u8) {
   max_values = each(6, 100)
-  check_damage<1>(seed, byte, max_values)
-  check_damage<3>(seed, byte, max_values)
-  check_damage<8>(seed, byte, max_values)
+  check_damaged_parts<1>(seed, byte, max_values)
+  check_damaged_parts<3>(seed, byte, max_values)
+  check_damaged_parts<8>(seed, byte, max_values)
 }
 
 test "parts that are larger than they need be load as their join too" {

@@ -2,7 +2,7 @@ import runpack {
   CodeTooWide, NegativeCount, Packed, TooLong, UnknownCode, Writer, from_bytes, max_size, pack,
 }
 import ./model
-import ./raw { Raw, codes_in }
+import ./raw { Raw, check_smallest, codes_in }
 
 test "two noisy readings and a million equal ones, written one at a time" {
   var writer = Writer<u32>.new()
@@ -153,12 +153,6 @@ test "a call with several faults is refused for its count or its length" {
   expect writer.extend(raw.values<1>([300])) fails CodeTooWide(e) and e.position == max_size - 1
 }
 
-fn check_result<n>(writer: Writer<Raw<n>>, codes: [u64]) {
-  packed = writer.to_packed()
-  expect writer.size() == codes.size and codes_in(packed) == codes
-  expect packed.to_bytes().size == model.saved_size(codes.size, model.least_size(codes, n))
-}
-
 test "every short list of a few codes is written exactly, and as small as can be" {
   alphabet: List<u64> = [0, 1, 2, 255]
   for size in 0..=6 {
@@ -166,7 +160,8 @@ test "every short list of a few codes is written exactly, and as small as can be
       codes = List.filled_by(size, i => alphabet[(number >> (2 * i)) & 3])
       var writer = Writer<Raw<1>>.new()
       writer.extend(raw.values<1>(codes))
-      check_result<1>(writer, codes)
+      expect writer.size() == codes.size
+      check_smallest(writer.to_packed(), codes)
     }
   }
 }
@@ -192,6 +187,8 @@ type Call = write(Way) | append_noise(u8) | append_own_result | refused
 type Calls = List<Call> where it.size <= 8
 
 fn check_calls<n>(seed: u32, calls: [Call]) {
+  if n > 1 { check_calls<n - 1>(seed, calls) }
+
   spells = model.sample_spells(seed, n, calls.size, [6, 32])
   var writer = Writer<Raw<n>>.new(), codes = List<u64>()
   for index, call in calls {
@@ -212,7 +209,8 @@ fn check_calls<n>(seed: u32, calls: [Call]) {
       :refused => expect writer.push_steps(Raw<n> { code: 1 }, 1, max_size + 1) fails TooLong {}
     }
 
-    check_result<n>(writer, codes)
+    expect writer.size() == codes.size
+    check_smallest(writer.to_packed(), codes)
   }
 }
 
@@ -220,18 +218,13 @@ test "at every width, any series of calls is written exactly, and as small as ca
   seed: u32,
   calls: Calls,
 ) {
-  check_calls<1>(seed, calls)
-  check_calls<2>(seed, calls)
-  check_calls<3>(seed, calls)
-  check_calls<4>(seed, calls)
-  check_calls<5>(seed, calls)
-  check_calls<6>(seed, calls)
-  check_calls<7>(seed, calls)
   check_calls<8>(seed, calls)
 }
 
 // If any of these calls stepped through a run, the test would reach its time limit.
 fn check_long_spells<n>(seed: u32) {
+  if n > 1 { check_long_spells<n - 1>(seed) }
+
   spells = model.sample_spells(seed, n, 6, List.filled_by(7, i => 32 << (7 * i)))
   var writer = Writer<Raw<n>>.new(), joined = raw.packed_codes<n>([])
   for index, spell in spells {
@@ -255,12 +248,5 @@ fn check_long_spells<n>(seed: u32) {
 }
 
 test "at every width, runs of up to 2^47 values end up smallest, and aren't expanded" (seed: u32) {
-  check_long_spells<1>(seed)
-  check_long_spells<2>(seed)
-  check_long_spells<3>(seed)
-  check_long_spells<4>(seed)
-  check_long_spells<5>(seed)
-  check_long_spells<6>(seed)
-  check_long_spells<7>(seed)
   check_long_spells<8>(seed)
 }
