@@ -20,6 +20,36 @@ fn hours(count: Int) -> List<u8> {
 
 fn hour_of(reading: u8) -> List<u8> { [0x04, 0x90, 0x1c, 0xbc, 0x70, reading, 0, 0, 0] }
 
+// One part that's this many hours short of the limit.
+fn nearly_a_year(hours_left: u8) -> List<u8> {
+  var writer = Writer<u32>.new()
+  writer.push_repeats(7, (366 * 24 - Int(hours_left)) * 3600)
+  writer.to_packed().to_bytes()
+}
+
+type Mishap = cut(u8) | flipped(at: u8, bit: u8) | zeros(u8) | filled(u8)
+type Mishaps = List<Mishap> where it.size <= 6
+
+fn Mishap.applied_to(self, take log: List<u8>) -> List<u8> {
+  match self {
+    :cut(count) => log.truncate(max(log.size - count % 20, 0))
+    :flipped(at, bit) => if not log.is_empty() { log[at % log.size] ^= 1 << (bit % 8) }
+    :zeros(count) => log.grow_by(count % 20, 0)
+    :filled(hours_left) => log.extend(nearly_a_year(hours_left % 20))
+  }
+
+  log
+}
+
+// A crash has left the last hour without its last byte.
+const torn_hour = Mishap.cut(1)
+
+// The second hour's stretch claims more values than an hour has, so that hour is damaged.
+const damaged_stretch = Mishap.flipped(13, 0)
+
+// The second hour's count runs on into the bytes after it, which takes the log over its limit.
+const damaged_count = Mishap.flipped(11, 7)
+
 fn with_log(bytes: [u8], scene: fn()) {
   scenarios.run(main, autostart: false, files: [("pump.log", bytes)], scene)
 }
@@ -62,30 +92,19 @@ test "a half-written hour is cut off before more are added" with scenarios {
   })
 }
 
-test "a second recovery keeps what the first one set aside" with scenarios {
-  var log = hours(300)
-  log[13] = 0x71
-  with_log(log, () => {
-    expect run_command("").exit_code == 0
-    write_file("pump.log", log_bytes()[..35])
-    expect run_command("").exit_code == 0
+test "each of two recoveries says what it cut, and the second keeps what the first set aside"
+    with scenarios {
+  with_log(damaged_stretch.applied_to(hours(300)), () => {
+    expect_cut(9, "the packed values are damaged at byte 9")
+    write_file("pump.log", torn_hour.applied_to(log_bytes()))
+    expect_cut(27, "the packed values are damaged at byte 27")
     expect files_aside().values().map(bytes => bytes.size).sorted() == [8, 2691]
     expect log_bytes().size == 54
   })
 }
 
-test "each recovery says why it cut, at which byte, and where the rest is" with scenarios {
-  var log = hours(300)
-  log[13] = 0x71
-  with_log(log, () => {
-    expect_cut(9, "the packed values are damaged at byte 9")
-    write_file("pump.log", log_bytes()[..35])
-    expect_cut(27, "the packed values are damaged at byte 27")
-  })
-}
-
 test "what's cut off goes to the first free name" with scenarios {
-  with_log(hours(300)[..2699], () => {
+  with_log(torn_hour.applied_to(hours(300)), () => {
     write_file("pump.log.aside.1", "first")
     write_file("pump.log.aside.3", "third")
     expect_cut(2691, "the packed values are damaged at byte 2691")
@@ -110,27 +129,6 @@ fn total_size() -> Int {
   log_bytes().size + files_aside().values().sum(bytes => bytes.size)
 }
 
-// One part that's this many hours short of the limit.
-fn nearly_a_year(hours_left: u8) -> List<u8> {
-  var writer = Writer<u32>.new()
-  writer.push_repeats(7, (366 * 24 - Int(hours_left)) * 3600)
-  writer.to_packed().to_bytes()
-}
-
-type Mishap = cut(u8) | flipped(at: u8, bit: u8) | zeros(u8) | filled(u8)
-type Mishaps = List<Mishap> where it.size <= 6
-
-fn Mishap.applied_to(self, take log: List<u8>) -> List<u8> {
-  match self {
-    :cut(count) => log.truncate(max(log.size - count % 20, 0))
-    :flipped(at, bit) => if not log.is_empty() { log[at % log.size] ^= 1 << (bit % 8) }
-    :zeros(count) => log.grow_by(count % 20, 0)
-    :filled(hours_left) => log.extend(nearly_a_year(hours_left % 20))
-  }
-
-  log
-}
-
 test "whatever happens to the log between runs, each saves, loses nothing and reports its cuts" (
   mishaps: Mishaps,
 ) with scenarios {
@@ -149,11 +147,10 @@ test "whatever happens to the log between runs, each saves, loses nothing and re
 }
 
 test "a kill, a power cut or a failing disk during a recovery loses nothing" with scenarios {
-  with_log(hours(4)[..35], () => {
+  with_log(torn_hour.applied_to(hours(4)), () => {
     expect run_command("").exit_code == 0
 
-    // The second of these takes the log over its limit.
-    mishap = each(Mishap.flipped(13, 0), Mishap.flipped(11, 7))
+    mishap = each(damaged_stretch, damaged_count)
     (log, earlier) = (mishap.applied_to(log_bytes()), files_aside())
     write_file("pump.log", log)
 
@@ -168,7 +165,7 @@ test "a kill, a power cut or a failing disk during a recovery loses nothing" wit
 
 // Of the other faults, one makes standard error fail, and then no program could say anything.
 test "a run that's killed has already reported any cut that it made" with scenarios {
-  log = Mishap.flipped(13, 0).applied_to(hours(6))
+  log = damaged_stretch.applied_to(hours(6))
   with_log(log, () => {
     run = simulate(only: [:crash, :power_loss], () => run_command(""))
     expect log_bytes() == log or run.stderr.contains("Cutting at byte 9,")
@@ -183,9 +180,7 @@ test "zeros after the log, as a crash can leave, are set aside" with scenarios {
 }
 
 test "a log with a damaged count is set aside whole" with scenarios {
-  var log = hours(300)
-  log[11] = 0x9c
-  with_log(log, () => {
+  with_log(damaged_count.applied_to(hours(300)), () => {
     expect_cut(
       0,
       "there are 235871264 packed values with the part at byte 9, but max_values is 31622400",
@@ -218,8 +213,8 @@ fn with_each_log(scene: fn()) {
   match each(0..4) {
     0 => scenarios.run(main, autostart: false, scene)
     1 => with_log(hours(3), scene)
-    2 => with_log(hours(4)[..35], scene)
-    else => with_log(Mishap.flipped(11, 7).applied_to(hours(3)), scene)
+    2 => with_log(torn_hour.applied_to(hours(4)), scene)
+    else => with_log(damaged_count.applied_to(hours(3)), scene)
   }
 }
 
@@ -228,7 +223,7 @@ test "wherever one copy has got to, a second acts as if it ran before or after" 
 }
 
 test "in any order, three copies each save their hours, and only one recovers" with scenarios {
-  with_log(hours(4)[..35], () => {
+  with_log(torn_hour.applied_to(hours(4)), () => {
     runs = simulate(only: [], () => tasks.map_index(3, _ => run_command("")))
     expect runs.all(run => run.exit_code == 0)
     expect log_bytes() == hours(12)
@@ -245,7 +240,7 @@ fn mode_of(name: Str) -> Int {
 test "the log keeps its mode, and no file is more open, even one that a kill leaves"
     with scenarios {
   mode = each(0o600, 0o640)
-  with_log(each(Mishap.cut(1), Mishap.flipped(11, 7)).applied_to(hours(3)), () => {
+  with_log(each(torn_hour, damaged_count).applied_to(hours(3)), () => {
     main_host().run_function(() => file_details.chmod("pump.log", mode) catch e { panic("{e}") })
     _ = simulate(only: [:crash], () => run_command(""))
     expect mode_of("pump.log") == mode
