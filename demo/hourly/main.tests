@@ -172,6 +172,29 @@ test "a run that's killed has already reported any cut that it made" with scenar
   })
 }
 
+fn hidden_files() -> Map<Text, List<u8>> {
+  var files = main_host().edit_disk(disk => disk.files)
+  files.retain((name, _) => name.starts_with("."))
+  files
+}
+
+test "a hidden file that a kill leaves stays, unless the next run sets the same bytes aside"
+    with scenarios {
+  is_mended_by_hand = each(true, false)
+  with_log(torn_hour.applied_to(hours(4)), () => {
+    _ = simulate(only: [:crash], () => run_command(""))
+    left = hidden_files()
+    if left.is_empty() { return }
+    if is_mended_by_hand { write_file("pump.log", hours(3)) }
+    expect run_command("").exit_code == 0 and log_bytes() == hours(6)
+    if is_mended_by_hand {
+      expect hidden_files() == left and files_aside().is_empty()
+    } else {
+      expect hidden_files().is_empty() and files_aside().values() == [hour_of(7)[..8]]
+    }
+  })
+}
+
 test "zeros after the log, as a crash can leave, are set aside" with scenarios {
   with_log(hours(300) + List.filled(9, u8(0)), () => {
     expect_cut(2700, "the packed values at byte 2700 have a width of 0, and not 4")
