@@ -139,7 +139,6 @@ inline fn LastPieces.go_back_to(edit self, end: Size) -> Piece {
           piece_by_turns(turns, earlier) == piece_by_turns(all, earlier)
         }
 
-        invariant piece_by_turns(turns, end) is not none
         decreases turns.size
 
         turns = turns[..turns.size - 1]

@@ -128,15 +128,6 @@ proof fn next_part_follows(parts: [Encoding], done: Int, bytes: [u8], offset: Si
     offset < bytes.size
 
   claim has_next(parts, done, bytes, offset, width)
-
-  if done < parts.size - 1 { parts_divide(parts[..parts.size - 1], done + 1) }
-}
-
-proof fn parts_divide(parts: [Encoding], at: Int) {
-  require 0 <= at <= parts.size
-
-  claim all_saved(parts) == all_saved(parts[..at]) + all_saved(parts[at..])
-  claim all_codes(parts) == all_codes(parts[..at]) + all_codes(parts[at..])
 }
 
 // 3. Whatever the bytes are, a refusal of parts is at the end of the longest log that loads.
