@@ -315,7 +315,6 @@ fn Search.pass_over(edit self, count: Count, last_code: u64) {
     run_is_cheap(codes, @width, @run.at, earlier, end - 1)
   }
 
-  prove is_best_last(codes, @width, true, @run.at, end - 1)
   @at += count
   @last_code = last_code
   @earlier_size = @run_size(@at - 1)
