@@ -1,10 +1,19 @@
 # runpack
-A Stet package for sequences that hold still, climb steadily and sometimes turn noisy, such as status
-flags, labels and counters. It divides the values into repeats, constant steps and literal stretches,
-in the way that takes the fewest bytes. You can skip, count, slice and join the result without
-expanding it, and write a log as it arrives.
+runpack is a Stet package for storing long sequences of fixed-width values in few bytes. It suits
+values that hold still, climb steadily and sometimes turn noisy, such as status flags, labels and
+counters. It divides them into *stretches*, in the way that takes the fewest bytes. A stretch is a
+repeat of one value, a series of constant steps, or a literal that lists each value, and the first
+two kinds are called *runs*. You can skip, count, slice and join the result without expanding it,
+and write a log as it arrives.
 
-Add it to your project with `stet add PATH_TO_THIS_FOLDER local/runpack`.
+It's proved that you get your values back, that packing finds the smallest division, and that no
+call crashes or hangs on hostile bytes. The exact saved bytes, the messages and the example that
+keeps a log on disk are only tested, and times and memory are only measured.
+[What's proved](#whats-proved) and [What's only tested](#whats-only-tested) give the details.
+
+## Packing a sequence
+This program packs some readings, saves and loads them, and joins a slice to itself. Its comments
+show what it prints.
 
 ```stet
 import local/runpack
@@ -22,8 +31,47 @@ fn main() {
 }
 ```
 
+To run it, make a project and add this package to it:
+
+```sh
+stet new readings tool empty
+cd readings
+stet add PATH_TO_THIS_FOLDER local/runpack
+```
+
+Then put the program in src/main.stet, and run `stet run src/main.stet`.
+
+## Calls on a packed sequence
+| Call | What it does | Its time grows with |
+|-|-|-|
+| `pack(values)` | It returns the smallest encoding, and fails if a code is wider than its type says. | the values |
+| `from_bytes<T>(bytes, max_values)` | It loads one sequence, and fails if that's damaged, has another width or is over the limit. | the bytes |
+| `from_parts<T>(bytes, max_values)` | It loads any number that were saved end to end, and joins them. It fails in the same ways, and says at which part. | the bytes |
+| `to_bytes()` | It returns the bytes to save. | the bytes |
+| `size()`, `byte_size()` | They return the number of values, and of saved bytes. | nothing |
+| `unpack()` | It returns all the values as a list. | the values |
+| `get(position)` | It returns one value, or none. | the log of the stretches |
+| `reader()` | It returns an iterator, which also has `skip(count)` and `position`. | a `get` after each skip |
+| `count(value)` | It returns how often a value occurs. | the bytes |
+| `slice(start, end)` | It returns that range, still packed, or none if the range isn't inside. | the slice's bytes |
+| `join(other)` | It returns both sequences, packed, and fails beyond 2^56 values. | the bytes of both |
+| `append(other)` | It does the same, in place. | the other's bytes |
+| `compacted()` | It returns the same codes in the fewest bytes, and never fails. | the bytes |
+
+A *code* is the unsigned integer that stands for a value, and a type's *width* is the number of bytes
+in its codes. `max_values` counts values and not bytes, and only loading takes such a limit.
+
+A slice or a join keeps the stretches that it was given, and a join merges the two that meet if both
+are literals or one carries on the other's run. The result may be far larger than
+`pack(it.unpack())`, and `compacted()` makes it that small again. For values that arrive one at a
+time, use a writer.
+
+`pack` takes about 20 ns a value, and while it runs needs 16 bytes a value and 8 for each
+stretch, besides its result. A packed sequence needs its saved size, and a byte for each stretch.
+
+## Packing your own types
 Bool, u8 to u64, i8 to i32, Int, F32 and F64 can be packed as they are. For a type of your own, say
-how it maps to an unsigned integer of 1 to 8 bytes, which is called its code:
+how it maps to a code of 1 to 8 bytes:
 
 ```stet
 import local/runpack { Packable }
@@ -37,7 +85,21 @@ Status is Packable {
 }
 ```
 
-demo/main.stet is a whole program that does this.
+A code that `from_code` refuses is reported when that value is read, and not when it's loaded.
+demo/main.stet is a whole program that packs a type of its own.
+
+## The format
+One byte gives the width, and a varint (LEB128) the number of values. Each stretch then has a varint
+header, `(count - 1) * 4 + kind`, which takes one byte for up to 32 values and two for up to 4096.
+
+| Kind | After the header |
+|-|-|
+| 0, repeat | The code, little-endian |
+| 1, steps | The first code, and the step as a zigzag varint. Steps wrap around at the width. |
+| 2, literal | Each code |
+
+There's no checksum, so a changed byte can give other values. Input that's cut short is refused.
+The bytes record the width but not the type, so they load as any type of that width.
 
 ## A live log
 A writer takes values as they arrive. You can take its result at any moment and go on writing. That
@@ -64,20 +126,21 @@ fn main() {
 
 | Call | What it does | Its time grows with |
 |-|-|-|
-| `Writer<T>.new()`, `size()` | An empty writer, and the number of values in one. | nothing |
-| `push(value)` | Adds a value. | nothing, on average |
-| `extend(values)` | Adds a list. | the values |
-| `push_repeats(value, count)` | Adds a value that many times. | nothing, on average |
-| `push_steps(first, step, count)` | Adds values whose codes go up by `step`, which is any Int, and wrap at the width. | nothing, on average |
-| `append(packed)` | Adds a packed sequence's codes as they are, even unknown ones. | its bytes |
-| `to_packed()` | Returns the smallest encoding of the values so far. | the result's bytes |
+| `Writer<T>.new()`, `size()` | They return an empty writer, and the number of values in one. | nothing |
+| `push(value)` | It adds a value. | nothing, on average |
+| `extend(values)` | It adds a list. | the values |
+| `push_repeats(value, count)` | It adds a value that many times. | nothing, on average |
+| `push_steps(first, step, count)` | It adds values whose codes go up by `step`, which is any Int, and wrap at the width. | nothing, on average |
+| `append(packed)` | It adds a packed sequence's codes as they are, even unknown ones. | its bytes |
+| `to_packed()` | It returns the smallest encoding of the values so far. | the result's bytes |
 
 A call fails with `NegativeCount`, with `TooLong` if it would go past 2^56 values, or else with
 `CodeTooWide`, which has the position that the value would have had in the log. It then adds
 nothing, and the writer can go on. A count of zero is never refused.
 
-These were measured on a year of values, one a second, each added by `push`. The memory is the
-whole program's peak, which is 0.4 MB with no values.
+A writer's memory grows with its result's saved size. These figures were measured on a year of
+values, one a second, each added by `push`. The memory is the whole program's peak, which is 0.4 MB
+with no values.
 
 | The 31,536,000 values | Saved size | Each `push` | Memory while writing | `to_packed` | Memory during it |
 |-|-:|-:|-:|-:|-:|
@@ -148,13 +211,13 @@ fn main() {
   `over_limit`. For each, `offset()` and the message give the byte where that part begins, and the
   bytes before it load under the same limit.
 - **A file that's cut exactly between two parts just loads as a shorter log.** Nothing records how
-  many parts there were. No bytes at all are an empty sequence.
+  many parts there were. No bytes at all are an empty sequence, and an empty part may come anywhere.
 - After a crash or a failed save, cut off any half-written part before you add another. Otherwise
   the new bytes may be read as the rest of it, and give wrong values.
 - The limit is on all of the parts together. `over_limit` counts the values up to the end of the
   part that went over it.
 
-How the example looks after its log:
+This is how the example looks after its log:
 - **Copies take turns.** A second one waits until the first has ended. Leave the log alone while one
   runs, since its next save fails if the file was moved or changed.
 - **A part that's damaged or has another width is cut off,** with all that follows it.
@@ -164,6 +227,10 @@ How the example looks after its log:
 - **It never throws bytes away.** What it cuts off goes to the first free name of pump.log.aside.1,
   .2 and so on, and it says on standard error why it cut, at which byte and where the rest is. If it's
   killed while it recovers, the next run may set the same bytes aside again.
+- **A kill while it sets bytes aside leaves a hidden, partly written file** beside the log, whose name
+  begins like `.pump.log.aside.1`. Later runs don't use that file. Nor do they remove it, unless one
+  sets bytes aside under that same name, as the next run will if nothing has changed. The log still
+  has those bytes, so you can delete the hidden file when no copy is running.
 - **What's set aside is private.** Those files have mode 600, and the log keeps the mode that it had.
 - It makes those files beside the log, so if your package.stet has limits, they need `may edit .`.
 
@@ -192,45 +259,6 @@ fn main() {
 What was cut off a log begins with the refused part. Sound hours after such a part load as
 `bytes[start..]`, where `start` is the byte where one of them begins. Nothing marks that byte, so try
 each in turn, and check that what loads looks like your readings.
-
-## Calls on a packed sequence
-| Call | What it does | Its time grows with |
-|-|-|-|
-| `pack(values)` | Returns the smallest encoding. Fails if a code is wider than its type says. | the values |
-| `from_bytes<T>(bytes, max_values)` | Loads one. Fails if it's damaged, has another width or is over the limit. | the bytes |
-| `from_parts<T>(bytes, max_values)` | Loads any number that were saved end to end, and joins them. Fails in the same ways, and says at which part. | the bytes |
-| `to_bytes()` | Saves it. | the bytes |
-| `size()`, `byte_size()` | The number of values, and of saved bytes. | nothing |
-| `unpack()` | Returns all the values as a list. | the values |
-| `get(position)` | Returns one value, or none. | the log of the stretches |
-| `reader()` | An iterator, which also has `skip(count)` and `position`. | a `get` after each skip |
-| `count(value)` | How often a value occurs. | the bytes |
-| `slice(start, end)` | A packed part, or none if the range isn't inside. | the slice's bytes |
-| `join(other)` | Both sequences, packed. Fails beyond 2^56 values. | the bytes of both |
-| `append(other)` | The same, in place. | the other's bytes |
-| `compacted()` | The same codes in the fewest bytes. It never fails. | the bytes |
-
-A slice or a join keeps the stretches that it was given, and a join merges the two that meet if both
-are literals or one carries on the other's run. The result may be far larger than
-`pack(it.unpack())`, and `compacted()` makes it that small again. For values that arrive one at a
-time, use a writer.
-
-A code that `from_code` refuses is reported when that value is read, and not when it's loaded.
-
-`pack` takes about 20 ns a value, and while it runs needs 16 bytes a value and as much for each
-stretch, besides its result. A packed sequence needs its saved size, and a byte for each stretch.
-
-## The format
-One byte gives the width, and a varint (LEB128) the number of values. Each stretch then has a varint
-header, `(count - 1) * 4 + kind`, which takes one byte for up to 32 values and two for up to 4096.
-
-| Kind | After the header |
-|-|-|
-| 0, repeat | The code, little-endian |
-| 1, steps | The first code, and the step as a zigzag varint. Steps wrap around at the width. |
-| 2, literal | Each code |
-
-There's no checksum, so a changed byte can give other values. Input that's cut short is refused.
 
 ## What's proved
 The claims are in runpack.stet, and those about several calls are in proved.stet.
@@ -261,7 +289,7 @@ The claims are in runpack.stet, and those about several calls are in proved.stet
   produces more than `max_values` values. Nor does `from_parts` ever return more than that.
 - **No call panics or runs forever,** on any input, even hostile bytes.
 
-Where the proofs stop:
+The proofs stop at these points:
 - Loading gives your values back only if the bytes are unchanged, and you load them as the type that
   you saved. A changed byte, another type of the same width, or a half-written part with zeros or
   more parts after it can load as wrong values, with no failure.
@@ -282,16 +310,19 @@ The package says `must not panic`, so `stet add` and your first release prove th
 some seconds. `stet add` still counts a `panic`, and a few guards and loops, which the claims rule out.
 
 ## What's only tested
-- The exact saved bytes of each kind of stretch, and of each built-in type.
-- That `from_bytes` refuses input that's cut short, has bytes left over or has another width, and
-  what the failures' messages say.
-- Which other damaged bytes are refused, and what the rest stand for, against a separate decoder.
+These are checked by tests, and not proved.
+
+- Each kind of stretch, and each built-in type, is saved as exactly the bytes that it always was.
+- `from_bytes` refuses input that's cut short, has bytes left over or has another width. Each
+  failure's message has the words that it should.
+- Other damaged bytes are refused, or stand for values, just as a separate decoder says.
 - What `from_parts` returns saves as the same bytes as a join of the parts, with its long runs
   unexpanded. A part that's damaged in other ways than a cut, or has another width, is refused as it
-  would be alone. What `over_limit` counts, and that each refusal's message names its `offset()`.
-- The two programs for an hourly log, as they're printed here, which test/hourly.sh builds and runs.
-  demo/hourly also runs the first on a simulated machine, with drawn damage to its log, several
-  copies at once, and kills, power cuts and disk errors during a recovery.
+  would be alone. `over_limit` has the right count, and each refusal's message names its `offset()`.
+- The four programs on this page work as they're printed, and test/readme.sh and test/hourly.sh
+  build and run them. demo/hourly also runs the one in "Saving by the hour" on a simulated machine,
+  with drawn damage to its log, several copies at once, and kills, power cuts and disk errors during
+  a recovery.
 - Loading, refusing, `get`, skipping, counting, slicing and joining leave a run of 2^50 values
   unexpanded, at every width.
 - Writing and compacting leave runs of 2^47 values unexpanded, at every width. A run that arrives a
@@ -299,8 +330,9 @@ some seconds. `stet add` still counts a `panic`, and a few guards and loops, whi
   result's saved size.
 - A join merges the stretches that meet, as above, and is no larger than the two apart. A slice is
   no larger than the whole.
-- The times above, which test/large.stet prints for millions of values. No test fails on them, and
-  the memory figures were measured by hand.
+
+test/large.stet prints the times above for millions of values, but no test fails on them. The memory
+figures were measured by hand.
 
 The tests also compare each call with a plain list, and the size of a fresh, written or compacted
 encoding with a separate, quadratic search, in case a claim says the wrong thing.
