@@ -4,7 +4,7 @@ import ./stretch { max_count }
 
 // Planning makes a Piece for each code, so it has to be small and quick to make. `extra` is the
 // number of codes after the first, negated for a literal, which takes 8 bytes where a count and a
-// flag take 16. Its rules are proved, and not tested as it runs.
+// flag take 9. Its rules are proved, and not tested as it runs.
 //
 // So there's no run of one, which would have no step and be no smaller than a literal. A lone code
 // is 0, and a table of those needs no time to fill.
